@@ -1,0 +1,91 @@
+// Cuts a zone file into lines and words. It works on bytes, since old comments often aren't UTF-8.
+
+const blanks = ascii_set(" \t")
+const separators = ascii_set(" \t\r\n();")
+const byte_order_mark: [u8; 3] = [0xEF, 0xBB, 0xBF]
+
+// A mistake in a zone file.
+pub data ZoneError { line: Int, message: Text }
+
+// A word with its quotes and escapes, and its offset in its line's text.
+pub data Word { text: [u8], at: Size }
+
+// One line, or several that parentheses join. `text` is all of it, with its line ending.
+pub data Line { number: Int, text: [u8], words: List<Word>, comments: List<[u8]> }
+
+pub fn Line.is_indented(self) -> Bool { @text.first() is some(byte) and blanks.has(byte) }
+
+pub fn Line.is_blank(self) -> Bool { @words.is_empty() and @comments.is_empty() }
+
+pub fn Line.is_comment(self) -> Bool { @words.is_empty() and not @comments.is_empty() }
+
+pub fn Line.error(self, message: Str) -> ZoneError { ZoneError { line: @number, message } }
+
+pub fn read(file: [u8]) -> List<Line> {
+  var lines = List<Line>(), number = 1
+  var rest = file.strip_prefix(byte_order_mark) else file
+  while not rest.is_empty() {
+    line = first_line(rest, number)
+    number += line.text.count(byte => byte == '\n')
+    rest = rest[line.text.size..]
+    lines.push(line)
+  }
+
+  lines
+}
+
+fn first_line(text: [u8], number: Int) -> Line {
+  var line = Line { number, text, words: [], comments: [] }
+  var at: Size = 0, depth = 0
+  while at < text.size {
+    start = at
+    at += 1
+    match text[start] {
+      '\n' if depth == 0 => break
+      '\r' if text.get(at) != '\n' => fail line.error("a carriage return has no line feed after it")
+      ' ' | '\t' | '\r' | '\n' => {}
+      '(' => depth += 1
+      ')' if depth == 0 => fail line.error("a ) has no ( before it")
+      ')' => depth -= 1
+      ';' => {
+        at = start + text[start..].find_or_end('\n')
+        line.comments.push(text[start..at].trim_end_chars("\r"))
+      }
+      else => {
+        word = first_word(text[start..], number)
+        line.words.push(Word { text: word, at: start })
+        at = start + word.size
+      }
+    }
+  }
+
+  if depth > 0 { fail line.error("a ( is never closed") }
+  line.text = text[..at]
+  line
+}
+
+// A quote may open in the middle of a word, as in `alpn="h2,h3"`. The closing quote ends the word.
+fn first_word(text: [u8], line: Int) -> [u8] {
+  var is_quoted = false, is_escaped = false
+  for at, byte in text {
+    if not is_quoted and not is_escaped and separators.has(byte) { return text[..at] }
+    match byte {
+      '\r' | '\n' => break
+      _ if is_escaped => is_escaped = false
+      '\\' => is_escaped = true
+      '"' if is_quoted => return text[..at + 1]
+      '"' => is_quoted = true
+      else => {}
+    }
+  }
+
+  if is_quoted {
+    fail ZoneError { line, message: "a quote isn't closed on its own line" }
+  }
+
+  if is_escaped {
+    fail ZoneError { line, message: "a line ends in a backslash" }
+  }
+
+  text
+}

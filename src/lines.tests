@@ -1,0 +1,40 @@
+// Each line's words, with bars between them.
+fn words_of(file: Str) -> List<Text> {
+  read(file).map(line => line.words.map(word => word.text.utf8_lossy()).join("|"))
+}
+
+test "parentheses continue a line, past comments and blank lines" {
+  file = "@ SOA a b (1 ; serial (really\n\n (2)3) ; end\nwww A x"
+  expect words_of(file) == ["@|SOA|a|b|1|2|3", "www|A|x"]
+  expect read(file).map(line => line.number) == [1, 4]
+  expect read(file)[0].comments.map(text => text.utf8_lossy()) == ["; serial (really", "; end"]
+}
+
+test "quotes and backslashes hide semicolons, parentheses and spaces" {
+  expect words_of(`a "b; (c" d\;\ e;f`) == [`a|"b; (c"|d\;\ e`]
+  expect words_of(`"a\"b""c\\" alpn="h2 h3"`) == [`"a\"b"|"c\\"|alpn="h2 h3"`]
+}
+
+test "a file from Windows has the same words" {
+  expect words_of("\u{FEFF}a b\r\n\r\nc ;d\r\n") == ["a|b", "", "c"]
+}
+
+test "what's left open is refused at the line where it starts" {
+  expect words_of(
+    "a\n" + each("b (\nc\n", "b )", "b \"c\nd\"", "b \"c", "b\\\nc", "b\\", "b\rc")
+  ) fails ZoneError { line: 2, .. }
+}
+
+table Piece | text: Str {
+  word      | "a"
+  space     | " "
+  newline   | "\n"
+  comment   | ";(\"\r\n"
+  quoted    | "\";\""
+  group     | "(\nb)"
+}
+
+test "the lines hold every byte of the file" (pieces: List<Piece>) {
+  file = pieces.map(piece => piece.text).join("")
+  expect read(file).map(line => line.text.utf8_lossy()).join("") == file
+}
