@@ -1,0 +1,165 @@
+// Works out what each line of a zone file means (RFC 1035, section 5, and RFC 2308, section 4).
+import addr
+import ./kinds
+import ./lifetimes { Ttl, ttl_help }
+import ./lines { Line }
+import ./names { Name }
+import ./records { Field, Kind, Record, address_kind }
+
+pub type Meaning =
+  | record(Record, states_ttl: Bool)
+  | origin(Name)
+  | default_ttl(Ttl)
+  | nothing  // The line is blank, or only a comment.
+
+pub data Entry { line: Line, meaning: Meaning }
+
+// What a line inherits from those above it.
+pub data Context {
+  origin: Name?,
+  owner: Name? = none,
+  default_ttl: Ttl? = none,
+  last_ttl: Ttl? = none,
+}
+
+// The lifetime of a record that states none. As in BIND, an SOA record that has nothing to inherit
+// uses its own last field.
+pub fn Context.inherited_ttl(self, kind: Str, fields: [Field]) -> Ttl? {
+  if (@default_ttl else @last_ttl) is some(ttl) { return ttl }
+  if kind == "SOA" and fields.last() is some(:literal(word)) { lifetimes.parse(word) } else { none }
+}
+
+pub fn Context.advance(edit self, meaning: Meaning) {
+  match meaning {
+    :origin(name) => @origin = name
+    :default_ttl(ttl) => @default_ttl = ttl
+    :record(record, states_ttl) => {
+      // A lifetime that was taken from the SOA record's data goes on to act as a $TTL.
+      if not states_ttl and @last_ttl is none { @default_ttl = record.ttl }
+      @owner = record.owner
+      @last_ttl = record.ttl
+    }
+    :nothing => {}
+  }
+}
+
+// `origin` applies until the file's first $ORIGIN.
+pub fn read(file: [u8], origin: Name?) -> List<Entry> {
+  var entries = List<Entry>(), context = Context { origin }
+  for line in take lines.read(file) {
+    meaning = read_line(line, context)
+    context.advance(meaning)
+    entries.push(Entry { line, meaning })
+  }
+
+  entries
+}
+
+pub fn records_in(entries: [Entry]) -> List<Record> {
+  entries.filter_map(entry => if entry.meaning is :record(record, _) { record } else { none })
+}
+
+fn read_line(line: Line, context: Context) -> Meaning {
+  words = line.words.map(word => word.text)
+  if words.is_empty() { return :nothing }
+  if words[0].starts_with("$") { return read_directive(line, words, context) }
+  read_record(line, words, context)
+}
+
+fn read_directive(line: Line, words: [[u8]], context: Context) -> Meaning {
+  directive = words[0].upper_ascii().utf8_lossy()
+  match directive {
+    "$ORIGIN" | "$TTL" if words.size != 2 => fail line.error("{directive} takes one value")
+    "$ORIGIN" => :origin(read_name(line, words[1], context))
+    "$TTL" => :default_ttl(read_ttl(line, words[1]))
+    "$INCLUDE" | "$GENERATE" => {
+      fail line.error("{directive} could hide records of the subdomain, so write them out first")
+    }
+    else => fail line.error("{directive} isn't a known directive")
+  }
+}
+
+// A record is `[OWNER] [TTL] [CLASS] TYPE DATA...`, and its class may come before its lifetime.
+fn read_record(line: Line, words: [[u8]], context: Context) -> Meaning {
+  owner = if line.is_indented() {
+    context.owner else fail line.error("the record has no name, and there's none above to inherit")
+  } else {
+    read_name(line, words[0], context)
+  }
+
+  var rest = if line.is_indented() { words } else { words[1..] }
+  var stated_ttl: Ttl? = none, has_class = false
+  while rest.first() is some(word) {
+    if stated_ttl is none and word[0].is_digit() {
+      stated_ttl = read_ttl(line, word)
+    } else if not has_class and is_internet_class(word) {
+      has_class = true
+    } else {
+      break
+    }
+
+    rest = rest[1..]
+  }
+
+  if rest.is_empty() { fail line.error("the record has no type") }
+  kind = read_kind(line, rest[0])
+  fields = read_fields(line, kind, rest[1..], context)
+  ttl = (stated_ttl else context.inherited_ttl(kind, fields))
+    else fail line.error("the record has no lifetime, and there's none above to inherit")
+
+  :record(Record { owner, ttl, kind, fields }, states_ttl: stated_ttl is not none)
+}
+
+fn is_internet_class(word: [u8]) -> Bool {
+  word.equals_no_case_ascii("IN") or word.equals_no_case_ascii("CLASS1")
+}
+
+// A split reads the data of these types, so it has to be in full, and in its usual form.
+table required_words(kind: Str) -> Int? {
+  "A" or "AAAA" or "NS" => 1
+  "SOA"                 => 7
+  else                  => none
+}
+
+fn read_fields(line: Line, kind: Str, words: [[u8]], context: Context) -> List<Field> {
+  is_generic = words is [['\\', '#'], ..]
+  if required_words(kind) is some(count) and (is_generic or words.size != count) {
+    fail line.error("{kind} takes {count.with_noun("value", "values")}")
+  }
+
+  var fields: List<Field> = words.map(word => Field.literal(word))
+  if is_generic { return fields }
+  if not kinds.is_known(kind) { fail line.error("the data of {kind} has to begin with \\#") }
+  if words.is_empty() and kind != "APL" { fail line.error("the record has no data") }
+  if kind is "A" | "AAAA" { return [read_address(line, kind, words[0])] }
+
+  for at in kinds.name_positions(kind, words) {
+    word = words.get(at) else fail line.error("the {kind} record has too few values")
+    fields[at] = :name(read_name(line, word, context))
+  }
+
+  fields
+}
+
+fn read_name(line: Line, word: [u8], context: Context) -> Name {
+  names.parse(word, context.origin) catch e {
+    fail line.error("the name {word.utf8_lossy()} {e.message}")
+  }
+}
+
+fn read_ttl(line: Line, word: [u8]) -> Ttl {
+  lifetimes.parse(word) else fail line.error("{word.utf8_lossy()} isn't {ttl_help}")
+}
+
+fn read_kind(line: Line, word: [u8]) -> Kind {
+  kinds.parse(word)
+    else fail line.error("{word.utf8_lossy()} is neither a known type of record nor the class IN")
+}
+
+fn read_address(line: Line, kind: Str, word: [u8]) -> Field {
+  if addr.parse(word) is some(address) and address_kind(address) == kind {
+    return :address(address)
+  }
+
+  fail line.error("{word.utf8_lossy()} isn't an address for an {kind} record")
+}

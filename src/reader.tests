@@ -1,0 +1,99 @@
+import ./lines { ZoneError }
+
+// Each record in full, read with the origin org.
+fn resolved(file: Str) -> List<Text> {
+  records_in(read(file, names.parse("org.", none)))
+    .map(record => record.spell(none).utf8_lossy().replace("\t", " "))
+}
+
+fn lifetimes_in(file: Str) -> List<Ttl> {
+  records_in(read(file, Name.root())).map(record => record.ttl)
+}
+
+test "an indented record keeps the last owner, even past a new origin" {
+  expect resolved("www 5 CNAME a\n$origin example\n CNAME a\n@ in 6 mx 10 @\n") == [
+    "www.org. 5 IN CNAME a.org.",
+    "www.org. 5 IN CNAME a.example.org.",
+    "example.org. 6 IN MX 10 example.org.",
+  ]
+}
+
+test "a lifetime comes from $TTL, or else from the record above" {
+  expect lifetimes_in("a 5 TXT x\nb TXT x\nc 6 TXT x\nd TXT x") == [5, 5, 6, 6]
+  expect lifetimes_in("$TTL 1h\na 5 TXT x\nb TXT x\n$TTL 7\nc TXT x") == [5, 3600, 7]
+}
+
+test "an SOA record with nothing to inherit sets the default from its last field" {
+  expect lifetimes_in("@ SOA a b 1 2 3 4 1m\na 5 TXT x\nb TXT x") == [60, 5, 60]
+  expect lifetimes_in("@ 9 SOA a b 1 2 3 4 1m\na 5 TXT x\nb TXT x") == [9, 5, 5]
+}
+
+test "an owner may look like a lifetime, a class or a type" {
+  owner = each("300", "in", "mx")
+  expect resolved("{owner} 5 TXT x") == ["{owner}.org. 5 IN TXT x"]
+}
+
+test "the origin is added to the names in a record's data, and to nothing else" {
+  // Each % is a name.
+  data = each(
+    "NS %",
+    "CNAME %",
+    "DNAME %",
+    "PTR %",
+    "ALIAS %",
+    "MX 10 %",
+    "SRV 1 2 3 %",
+    "RP % %",
+    "SOA % % 1 2 3 4 5",
+    `NAPTR 1 2 "u" "a b" "" %`,
+    `HTTPS 1 % alpn="h2"`,
+    "SVCB 0 %",
+    "AFSDB 1 %",
+    "KX 1 %",
+    "PX 1 % %",
+    "DSYNC CDS NOTIFY 53 %",
+    "NSEC % A MX",
+    "RRSIG A 13 2 5 2 1 7 % c2ln",
+    "IPSECKEY 1 3 2 % a2V5",
+    "IPSECKEY 1 1 2 192.0.2.1 a2V5",
+    "AMTRELAY 1 0 3 %",
+    "AMTRELAY 1 0 1 192.0.2.1",
+    "HIP 2 AB a2V5 % %",
+    "HIP 2 AB a2V5",
+    "A6 64 ::1 %",
+    "A6 0 ::1",
+    "TXT www @",
+    `CAA 0 issue "ca"`,
+    `TYPE999 \# 1 00`,
+    `PTR \# 1 00`,
+  )
+  expect resolved("a 5 {data.replace("%", "n")}") == ["a.org. 5 IN {data.replace("%", "n.org.")}"]
+}
+
+test "a line that can't be understood is refused, with its number and the reason" {
+  (line, reason) = each(
+    ("$INCLUDE more", "could hide records"),
+    ("$GENERATE 1-9 h$ A 192.0.2.$", "could hide records"),
+    ("$ORIGIN", "takes one value"),
+    ("$TLL 5", "isn't a known directive"),
+    (" 5 TXT x", "has no name"),
+    ("a TXT x", "has no lifetime"),
+    ("a 2147483648 TXT x", "isn't a lifetime"),
+    ("a 5 IN", "has no type"),
+    ("a 5 TXT", "has no data"),
+    ("a 5 CNAM b", "neither a known type"),
+    ("a 5 CH TXT b", "nor the class IN"),
+    ("a 5 TYPE999 b", "has to begin with"),
+    ("a 5 MX mail", "too few values"),
+    ("a 5 NS b c", "takes 1 value"),
+    (`a 5 NS \# 1 00`, "takes 1 value"),
+    ("a 5 A ::1", "isn't an address"),
+    ("a 5 CNAME b..c", "empty label"),
+  )
+  _ = resolved("; first\n{line}\n") catch ZoneError(e) {
+    expect e.line == 2 and e.message.contains(reason)
+    return
+  }
+
+  expect false
+}
