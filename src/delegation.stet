@@ -1,0 +1,146 @@
+// Decides whether a subdomain can be handed over, and makes the new records that do it.
+import addr { Addr }
+import ./lifetimes { Ttl }
+import ./names { Name }
+import ./records { Record, address_kind }
+
+// A new name server, with any addresses that were given for it.
+pub data Server { name: Name, addresses: List<Addr> = [] }
+
+pub data Request { subdomain: Name, servers: List<Server>, ttl: Ttl? = none } where servers.size > 0
+
+// Why a zone can't be split as asked.
+pub data Refusal { message: Text }
+
+// All that a split adds.
+pub data Delegation {
+  subdomain: Name,
+  soa: Record,  // This is for the child, and the rest are for both files.
+  pointers: List<Record>,
+  addresses: List<Record>,
+}
+
+pub fn plan(zone: [Record], request: Request) -> Delegation {
+  claim if succeeds { result.subdomain == request.subdomain }
+
+  // The pointers name exactly the servers that were asked for, and the zone has no others.
+  claim if succeeds {
+    result.pointers.size == request.servers.size and every at, pointer in result.pointers {
+      pointer.owner == request.subdomain and pointer.name_server() == request.servers[at].name
+    }
+  }
+
+  claim if succeeds {
+    every record in zone {
+      not (record.kind == "NS" and record.owner == request.subdomain)
+    }
+  }
+
+  subdomain = request.subdomain
+  soa = find_soa(zone)
+  check_subdomain(zone, soa.owner, subdomain)
+  for server in request.servers { check_server(zone, request, server) }
+
+  parents_pointer = zone.first_where(record => record.kind == "NS" and record.owner == soa.owner)
+  ttl = request.ttl else parents_pointer?.ttl else soa.ttl
+  Delegation {
+    subdomain,
+    soa: child_soa(soa, request),
+    pointers: request.servers.map(server => {
+      Record { owner: subdomain, ttl, kind: "NS", fields: [:name(server.name)] }
+    }),
+    addresses: request.servers.flat_map(server => new_addresses(zone, server, ttl)),
+  }
+}
+
+fn refusal(message: Str) -> Refusal { Refusal { message } }
+
+// A zone transfer ends by repeating its SOA record, so an exact copy is allowed.
+fn find_soa(zone: [Record]) -> Record {
+  soa = zone.first_where(record => record.kind == "SOA")
+    else fail refusal("the zone has no SOA record")
+
+  if zone.any(record => record.kind == "SOA" and record != soa) {
+    fail refusal("the zone has more than one SOA record")
+  }
+
+  soa
+}
+
+fn check_subdomain(zone: [Record], apex: Name, subdomain: Name) {
+  if not subdomain.is_below(apex) {
+    fail refusal("{subdomain} isn't the full name of a subdomain of {apex}")
+  }
+
+  // Records below a delegation or a DNAME aren't served, so a split would change what they mean.
+  for record in zone {
+    owner = record.owner
+    if record.kind == "NS" and owner.is_below(apex) and subdomain.is_within(owner) {
+      fail refusal("{owner} is already delegated")
+    }
+
+    if record.kind == "DNAME" and owner.is_within(apex) and subdomain.is_below(owner) {
+      fail refusal("{subdomain} is hidden by the DNAME record at {owner}")
+    }
+
+    if record.kind == "CNAME" and owner == subdomain {
+      fail refusal(
+        "{subdomain} is a CNAME, which can't be at the top of a zone, so replace it first"
+      )
+    }
+  }
+
+  if not zone.any(record => record.owner.is_within(subdomain)) {
+    fail refusal("{subdomain} has no records to move")
+  }
+}
+
+fn check_server(zone: [Record], request: Request, server: Server) {
+  name = server.name
+  if request.servers.count(other => other.name == name) > 1 {
+    fail refusal("the name server {name} is given twice (commas separate several addresses)")
+  }
+
+  if not server.addresses.is_empty() and not name.is_within(request.subdomain) {
+    fail refusal("the name server {name} is outside the subdomain, so it takes no address here")
+  }
+
+  if zone.any(record => makes_alias(record, name)) {
+    fail refusal("the name server {name} is an alias, which resolvers won't follow")
+  }
+}
+
+fn makes_alias(record: Record, name: Name) -> Bool {
+  (record.kind == "CNAME" and record.owner == name)
+    or (record.kind == "DNAME" and name.is_below(record.owner))
+}
+
+// The child starts with its parent's contact, serial number and timers.
+fn child_soa(parents: Record, request: Request) -> Record {
+  var soa = Record { ..parents, owner: request.subdomain }
+  soa.fields[0] = :name(request.servers[0].name)
+  soa
+}
+
+// Records for the given addresses that the zone lacks. It may lack a whole family, but another
+// address beside those that it has would change the answer for a name that's in use.
+fn new_addresses(zone: [Record], server: Server, ttl: Ttl) -> List<Record> {
+  var added = List<Record>()
+  for address in server.addresses {
+    wanted = Record {
+      owner: server.name,
+      ttl,
+      kind: address_kind(address),
+      fields: [:address(address)],
+    }
+
+    known = zone.filter(record => record.owner == wanted.owner and record.kind == wanted.kind)
+    if known.is_empty() {
+      added.push_unique(wanted)
+    } else if not known.any(record => record.fields == wanted.fields) {
+      fail refusal("the zone gives {server.name} a different address than {address}")
+    }
+  }
+
+  added
+}

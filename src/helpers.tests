@@ -1,0 +1,33 @@
+import addr
+import ./delegation { Request, Server }
+import ./names { Name }
+import ./reader
+import ./records { Record }
+
+// The top of the zone org, which the tests split proj.org from.
+pub const zone_top = "$ORIGIN org.\n$TTL 60\n@ SOA ns admin 1 2 3 4 5\n"
+
+pub fn name(text: Str) -> Name {
+  names.parse(text, Name.root()) catch _ { panic("a bad name") }
+}
+
+pub fn zone_with(lines: Str) -> List<Record> {
+  reader.records_in(reader.read(zone_top + lines, none))
+}
+
+pub fn server(text: Str, addresses: [Text] = []) -> Server {
+  Server {
+    name: name(text),
+    addresses: addresses.map(each => addr.parse(each) else panic("a bad address")),
+  }
+}
+
+pub fn request_for(servers: [Server]) -> Request {
+  Request { subdomain: name("proj.org"), servers }
+}
+
+// Each record as a line, relative to org.
+pub fn shown(records: [Record]) -> List<Text> {
+  origin = name("org")
+  records.map(record => record.spell(origin).utf8_lossy().replace("\t", " "))
+}
