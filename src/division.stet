@@ -1,0 +1,158 @@
+// Decides which records go in which file.
+import ./delegation { Delegation }
+import ./names { Name }
+import ./records { Record }
+
+pub data Division { parent: List<Record>, child: List<Record>, boundary: Boundary }
+
+// `servers` are the name servers inside the subdomain that the parent points to.
+pub data Boundary { subdomain: Name, servers: Set<Name> }
+
+// Nobody could reach this name server, since the parent would have no address for it.
+pub data NoAddress { server: Name }
+
+pub fn Boundary.is_in_child(self, record: Record) -> Bool { moves(record, @subdomain) }
+
+pub fn Boundary.is_in_parent(self, record: Record) -> Bool {
+  not moves(record, @subdomain) or (record.is_address() and @servers.has(record.owner))
+}
+
+// The subdomain's DS records are the parent's to publish (RFC 4035, section 2.4).
+fn moves(record: Record, subdomain: Name) -> Bool {
+  if record.kind == "DS" {
+    record.owner.is_below(subdomain)
+  } else {
+    record.owner.is_within(subdomain)
+  }
+}
+
+pub spec fn belongs_to(record: Record, subdomain: Name) -> Bool {
+  record.owner.is_within(subdomain) and not (record.kind == "DS" and record.owner == subdomain)
+}
+
+pub spec fn is_address_of(record: Record, server: Name) -> Bool {
+  record.owner == server and (record.kind == "A" or record.kind == "AAAA")
+}
+
+// Each name server inside the subdomain that `parent` points to has an address there.
+pub spec fn has_glue(parent: [Record], subdomain: Name) -> Bool {
+  every pointer in parent {
+    if pointer.name_server() is some(server) and server.is_within(subdomain) {
+      any record in parent { is_address_of(record, server) }
+    }
+  }
+}
+
+pub fn divide(zone: [Record], new: Delegation) -> Division {
+  spec subdomain = new.subdomain
+
+  // Every record lands, unchanged, in the zone that it belongs to.
+  claim if succeeds {
+    every record in zone {
+      if belongs_to(record, subdomain) {
+        result.child.has(record)
+      } else {
+        result.parent.has(record)
+      }
+    }
+  }
+
+  claim if succeeds {
+    every pointer in new.pointers { result.parent.has(pointer) and result.child.has(pointer) }
+  }
+
+  claim if succeeds { has_glue(result.parent, subdomain) }
+
+  // The child gets nobody else's records.
+  claim if succeeds {
+    every record in result.child {
+      (zone.has(record) and belongs_to(record, subdomain))
+        or record == new.soa
+        or new.pointers.has(record)
+        or new.addresses.has(record)
+    }
+  }
+
+  // Of the subdomain's records, the parent keeps only its name servers' addresses.
+  claim if succeeds {
+    every record in result.parent {
+      new.pointers.has(record)
+        or new.addresses.has(record)
+        or (zone.has(record)
+          and (not belongs_to(record, subdomain) or any pointer in result.parent {
+            pointer.name_server() is some(server) and is_address_of(record, server)
+          }))
+    }
+  }
+
+  // It's only refused for a name that really has no address.
+  claim if fails NoAddress { server } {
+    every record in zone + new.addresses { not is_address_of(record, server) }
+  }
+
+  added = new.pointers + new.addresses
+  boundary = find_boundary(zone, added, new.subdomain)
+  parent = parent_records(zone, added, boundary)
+
+  // The boundary's servers are exactly those that the parent points to.
+  prove every pointer in parent { boundary.covers(pointer) }
+  prove every server in boundary.servers {
+    any pointer in parent { pointer.name_server() == server }
+  }
+
+  if server_without_address(parent, boundary.servers) is some(server) { fail NoAddress { server } }
+
+  child = [new.soa] + added + zone.filter(record => boundary.is_in_child(record))
+  Division { parent, child, boundary }
+}
+
+spec fn Boundary.covers(self, pointer: Record) -> Bool {
+  if pointer.name_server() is some(server) and server.is_within(@subdomain) {
+    @servers.has(server)
+  } else {
+    true
+  }
+}
+
+fn find_boundary(zone: [Record], added: [Record], subdomain: Name) -> Boundary {
+  claim every pointer in added { result.covers(pointer) }
+  claim every pointer in zone { moves(pointer, subdomain) or result.covers(pointer) }
+  claim every server in result.servers {
+    (any pointer in added { pointer.name_server() == server }) or any pointer in zone {
+      pointer.name_server() == server and not moves(pointer, subdomain)
+    }
+  }
+
+  pointers = zone.filter(record => record.kind == "NS" and not moves(record, subdomain)) + added
+  servers = pointers.filter_map(record => record.name_server())
+  Boundary { subdomain, servers: Set.of(servers.filter(server => server.is_within(subdomain))) }
+}
+
+// The added records take the place of the first one that moves.
+fn parent_records(zone: [Record], added: [Record], boundary: Boundary) -> List<Record> {
+  claim every record: Record {
+    result.has(record)
+      == (added.has(record) or (zone.has(record) and boundary.is_in_parent(record)))
+  }
+
+  first = zone.find_where(record => boundary.is_in_child(record)) else zone.size
+  zone[..first] + added + zone[first..].filter(record => boundary.is_in_parent(record))
+}
+
+fn server_without_address(records: [Record], servers: Set<Name>) -> Name? {
+  claim if result is some(server) {
+    servers.has(server) and every record in records { not is_address_of(record, server) }
+  } else {
+    every server in servers {
+      any record in records { is_address_of(record, server) }
+    }
+  }
+
+  glue = records.filter(record => record.is_address() and servers.has(record.owner))
+  reachable = Set.of(glue.map(record => record.owner))
+  for server in servers {
+    if not reachable.has(server) { return server }
+  }
+
+  none
+}
