@@ -15,6 +15,12 @@ pub data Line { number: Int, text: [u8], words: List<Word>, comments: List<[u8]>
 
 pub fn Line.is_indented(self) -> Bool { @text.first() is some(byte) and blanks.has(byte) }
 
+// A record's owner, if it's written, and the blanks after it.
+pub fn Line.owner_column(self) -> [u8] {
+  owner_end = if @is_indented() { 0 } else { @words[0].text.size }
+  @text[..@text.skip(owner_end, blanks)]
+}
+
 pub fn Line.is_blank(self) -> Bool { @words.is_empty() and @comments.is_empty() }
 
 pub fn Line.is_comment(self) -> Bool { @words.is_empty() and not @comments.is_empty() }
@@ -44,6 +50,7 @@ fn first_line(text: [u8], number: Int) -> Line {
       '\n' if depth == 0 => break
       '\r' if text.get(at) != '\n' => fail line.error("a carriage return has no line feed after it")
       ' ' | '\t' | '\r' | '\n' => {}
+      '(' if start == 0 => fail line.error("a ( can't begin a line")
       '(' => depth += 1
       ')' if depth == 0 => fail line.error("a ) has no ( before it")
       ')' => depth -= 1

@@ -31,10 +31,14 @@ table Piece | text: Str {
   newline   | "\n"
   comment   | ";(\"\r\n"
   quoted    | "\";\""
-  group     | "(\nb)"
+  group     | "a(\nb)"
 }
 
 test "the lines hold every byte of the file" (pieces: List<Piece>) {
   file = pieces.map(piece => piece.text).join("")
   expect read(file).map(line => line.text.utf8_lossy()).join("") == file
+}
+
+test "a line that begins with ( is refused, since it's unclear whether it has an owner" {
+  expect words_of("(a TXT b)") fails ZoneError { line: 1, .. }
 }
