@@ -1,0 +1,39 @@
+// Groups each record with the comments that are about it.
+import ./lines { Line }
+import ./reader { Entry }
+import ./records { Record }
+
+pub data Block {
+  record: read Record,
+  lead_in: [Entry],  // The directives, blank lines and loose comments since the last block.
+  own: [Entry],      // The record's line, with its comments above and below.
+}
+
+// Returns a block for each record, and the lines that come after the last.
+pub fn group(entries: [Entry]) -> (List<Block>, [Entry]) {
+  var blocks = List<Block>()
+  var done: Size = 0
+  for at, entry in entries {
+    :record(record, _) = entry.meaning else continue
+    start = at - comments_above(entries[done..at])
+    end = at + 1 + comments_below(entry.line, entries[at + 1..])
+    blocks.push(Block { record, lead_in: entries[done..start], own: entries[start..end] })
+    done = end
+  }
+
+  (blocks, entries[done..])
+}
+
+fn comments_above(above: [Entry]) -> Size {
+  last_other = above.find_last_where(entry => not entry.line.is_comment()) else return above.size
+  above.size - last_other - 1
+}
+
+// Comments that lead straight on to another line are about that one, unless they're indented to
+// continue a comment beside this record.
+fn comments_below(line: Line, below: [Entry]) -> Size {
+  count = below.find_where(entry => not entry.line.is_comment()) else return below.size
+  if below[count].line.is_blank() { return count }
+  if line.comments.is_empty() { return 0 }
+  below[..count].find_where(entry => not entry.line.is_indented()) else count
+}
