@@ -1,0 +1,85 @@
+// Lays out the two files, keeping the original's order, spacing and comments.
+import ./blocks { Block, group }
+import ./delegation { Delegation }
+import ./division { Boundary }
+import ./names { Name }
+import ./reader { Entry }
+import ./writer { Writer }
+
+// The original without the records that move. It's for reading with the same `origin`.
+pub fn parent_file(
+  entries: [Entry],
+  origin: Name?,
+  new: Delegation,
+  boundary: Boundary,
+) -> List<u8> {
+  (blocks, tail) = group(entries)
+  first_moved = blocks.find_where(block => boundary.is_in_child(block.record))
+  var writer = Writer(origin, newline_of(entries)), follows_gap = false
+  for at, block in blocks {
+    copy_loose_lines(edit writer, block.lead_in, follows_gap)
+    if at == first_moved { add_delegation(edit writer, new) }
+
+    stays = boundary.is_in_parent(block.record)
+    if stays {
+      for entry in block.own { writer.copy_entry(entry) }
+    }
+
+    follows_gap = not stays
+  }
+
+  copy_loose_lines(edit writer, tail, follows_gap)
+  writer.text
+}
+
+fn add_delegation(edit writer: Writer, new: Delegation) {
+  writer.add_comment("; {new.subdomain} is delegated to its own name servers")
+  for record in new.pointers + new.addresses { writer.add_record(record) }
+}
+
+// Where records have left a gap, the blank lines that were between them become one.
+fn copy_loose_lines(edit writer: Writer, entries: [Entry], follows_gap: Bool) {
+  for entry in entries {
+    if follows_gap and entry.line.is_blank() {
+      writer.end_paragraph()
+    } else {
+      writer.copy_entry(entry)
+    }
+  }
+}
+
+// A whole zone for the subdomain, which states its own origin.
+pub fn child_file(entries: [Entry], new: Delegation, boundary: Boundary) -> List<u8> {
+  var writer = Writer(none, newline_of(entries))
+  writer.set_origin(new.subdomain)
+  writer.set_default_ttl(new.soa.ttl)
+  for record in [new.soa] + new.pointers + new.addresses { writer.add_record(record) }
+  writer.end_paragraph()
+
+  (blocks, _) = group(entries)
+  for block in blocks {
+    if boundary.is_in_child(block.record) { move_block(edit writer, block) }
+  }
+
+  writer.text
+}
+
+// Loose comments may be about either zone, so both files get those that lead up to a moved record.
+fn move_block(edit writer: Writer, block: Block) {
+  for entry in block.lead_in {
+    if entry.line.is_blank() { writer.end_paragraph() }
+    for comment in entry.line.comments { writer.add_comment(comment) }
+  }
+
+  // The original's directives stay behind, so an inherited lifetime needs a $TTL of the child's
+  // own.
+  for entry in block.own {
+    if entry.meaning is :record(record, false) { writer.set_default_ttl(record.ttl) }
+  }
+
+  for entry in block.own { writer.copy_entry(entry) }
+}
+
+fn newline_of(entries: [Entry]) -> Str {
+  if entries.first() is some(first) and first.line.text.ends_with("\r\n") { "\r\n" } else { "\n" }
+}

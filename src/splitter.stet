@@ -1,0 +1,46 @@
+// A whole split, from the lines of one file to the bytes of two.
+import ./delegation { Request }
+import ./division { belongs_to, has_glue }
+import ./layout
+import ./names { Name }
+import ./reader { Entry }
+import ./records { Record }
+
+// A new file, and the records that were read back from its text. Only `read_back` makes one.
+pub type ZoneFile { pub readonly text: List<u8>, pub readonly records: List<Record> }
+
+pub data Files { parent: ZoneFile, child: ZoneFile }
+
+// `origin` applies until the first $ORIGIN, in the original and in the new parent.
+pub fn split(entries: [Entry], origin: Name?, request: Request) -> Files {
+  claim if succeeds {
+    every record in reader.records_in(entries) {
+      if belongs_to(record, request.subdomain) {
+        result.child.records.has(record)
+      } else {
+        result.parent.records.has(record)
+      }
+    }
+  }
+
+  claim if succeeds { has_glue(result.parent.records, request.subdomain) }
+
+  records = reader.records_in(entries)
+  new = delegation.plan(records, request)
+  halves = division.divide(records, new)
+  parent = read_back(layout.parent_file(entries, origin, new, halves.boundary), origin)
+  child = read_back(layout.child_file(entries, new, halves.boundary), none)
+
+  // The layout isn't proved, so each file has to read back as exactly its share.
+  if parent.records != halves.parent or child.records != halves.child {
+    panic("a new file doesn't read back as the records that it should hold")
+  }
+
+  Files { parent, child }
+}
+
+fn read_back(take text: List<u8>, origin: Name?) -> ZoneFile {
+  entries = reader.read(text, origin) catch _ { panic("a new file isn't a valid zone file") }
+  records = reader.records_in(entries)
+  ZoneFile { text, records }
+}
