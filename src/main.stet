@@ -1,20 +1,43 @@
 // The zonesplit command: its arguments, its files and its exit codes.
+import addr
 import cli
 import io
 import system
+import ./delegation { Refusal, Request, Server }
+import ./division { NoAddress }
+import ./lifetimes { Ttl, ttl_help }
 import ./lines { ZoneError }
 import ./names { Name }
+import ./outputs
 import ./reader
+import ./splitter
+
+// Nothing is ever overwritten or removed.
+claim never uses files except [files.read, io.save_new, io.sync, io.sync_parent]
 
 // Moves a subdomain of a DNS zone into a zone file of its own.
 type Command =
+  | split(zone: cli.File, subdomain: Text, Split)  // write a new parent and a new child zone
   | records(zone: cli.File, Records)  // print each record with its full names and its lifetime
+
+data Split {
+  servers: List<Text>,  // a new name server, or NAME=ADDRESS,... for one that the zone lacks
+  parent: cli.File,     // the new file for what stays
+  child: cli.File,      // the new file for the subdomain
+  origin: Text?,        // the zone's name, if the file doesn't begin with $ORIGIN
+  ttl: Text?,           // the lifetime of the new NS and address records
+} where servers.size > 0, "give at least one --ns"
 
 data Records {
   origin: Text?,  // the zone's name, if the file doesn't begin with $ORIGIN
 }
 
 Command is cli.Cli
+
+Split is cli.Cli {
+  servers as "--ns NAME", origin as "--origin NAME", ttl as "--ttl TIME"
+}
+
 Records is cli.Cli { origin as "--origin NAME" }
 
 table Cause    | exit_code: u8 {
@@ -36,32 +59,95 @@ fn main() -> u8 {
 
 fn run(command: Command) {
   match command {
+    :split(zone, subdomain, options) => split(zone, subdomain, options)
     :records(zone, options) => print_records(zone, options)
   }
 }
 
+fn split(zone: cli.File, subdomain: Str, options: Split) {
+  if "{options.parent}" == "{options.child}" {
+    fail bad_argument("--parent and --child name the same file")
+  }
+
+  origin = options.origin.map(read_name)
+  request = Request {
+    subdomain: read_name(subdomain),
+    servers: options.servers.map(read_server),
+    ttl: options.ttl.map(read_ttl),
+  }
+
+  file = read_zone(zone)
+  entries = reader.read(file, origin) catch e { fail mistake_in(zone, e) }
+  files = splitter.split(entries, origin, request) catch e {
+    fail match e {
+      Refusal { message } => refused(message)
+      NoAddress { server } => refused(
+        "the name server {server} is inside the subdomain, and has no address: add one to the zone, or use --ns NAME=ADDRESS"
+      )
+    }
+  }
+
+  outputs.save_both(
+    options.parent.path(),
+    files.parent.text,
+    options.child.path(),
+    files.child.text,
+  ) catch e {
+    fail not_written(e)
+  }
+
+  Console.print("{options.child}: {files.child.records.size} records")
+  Console.print("{options.parent}: {files.parent.records.size} records")
+  Console.print("The parent's serial number is unchanged. Raise it before you publish.")
+}
+
 fn print_records(zone: cli.File, options: Records) {
-  origin = options.origin.map(text => read_name(text))
+  origin = options.origin.map(read_name)
   file = read_zone(zone)
   entries = reader.read(file, origin) catch e { fail mistake_in(zone, e) }
   io.with_stdout(add => {
     for record in reader.records_in(entries) { add(record.spell(none) + ['\n']) }
   }) catch e {
-    fail Failure { cause: :not_written, message: "{e}" }
+    fail not_written(e)
   }
 }
 
 // A name on the command line is a full one, with or without its final dot.
 fn read_name(text: Str) -> Name {
-  names.parse(text, Name.root()) catch e {
-    fail Failure { cause: :bad_argument, message: "the name {text} {e.message}" }
+  names.parse(text, Name.root()) catch e { fail bad_argument("the name {text} {e.message}") }
+}
+
+// Reads NAME, or NAME=ADDRESS,ADDRESS.
+fn read_server(text: Str) -> Server {
+  (name, addresses) = text.cut('=')
+  var server = Server { name: read_name(name) }
+  if addresses is some(list) {
+    for each in list.split(',') {
+      server.addresses.push(
+        addr.parse(each) else fail bad_argument("--ns {text} has a bad IP address")
+      )
+    }
   }
+
+  server
+}
+
+fn read_ttl(text: Str) -> Ttl {
+  lifetimes.parse(text) else fail bad_argument("--ttl takes {ttl_help}")
 }
 
 fn read_zone(zone: cli.File) -> List<u8> {
-  io.read(zone.path()) catch e { fail Failure { cause: :bad_argument, message: e.unquoted() } }
+  io.read(zone.path()) catch e { fail bad_argument(e.unquoted()) }
 }
 
 fn mistake_in(zone: cli.File, error: ZoneError) -> Failure {
-  Failure { cause: :refused, message: "{zone}:{error.line}: {error.message}" }
+  refused("{zone}:{error.line}: {error.message}")
+}
+
+fn refused(message: Str) -> Failure { Failure { cause: :refused, message } }
+
+fn bad_argument(message: Str) -> Failure { Failure { cause: :bad_argument, message } }
+
+fn not_written(error: io.Error) -> Failure {
+  Failure { cause: :not_written, message: error.unquoted() }
 }

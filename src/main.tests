@@ -1,7 +1,14 @@
 // These tests run the real main on a simulated machine.
-import server/scenarios { CommandResult, run_command, write_file }
+import server/scenarios { CommandResult, check_concurrent, read_file, run_command, write_file }
 
 const example: Str = embed "../example/example.org.zone"
+const expected_parent: Str = embed "../example/expected-parent.zone"
+const expected_child: Str = embed "../example/expected-child.zone"
+
+const split_proj = "split in proj.example.org --parent p --child c"
+
+const split_example: Text =
+  "{split_proj} --ns ns.proj.example.org --ns ns2.proj.example.org=198.51.100.53"
 
 fn with_tool(scene: fn()) {
   scenarios.run(main, autostart: false, files: [("in", example)], scene)
@@ -32,5 +39,84 @@ test "a zone that can't be read is reported" with scenarios {
     expect run_command("records small --origin a..b")
       == failure(2, "the name a..b has an empty label")
     expect run_command("records missing") == failure(2, "missing: no such file or folder")
+  })
+}
+
+test "split writes both files, and can be run again" with scenarios {
+  with_tool(() => {
+    for _ in 0..2 {
+      expect run_command(split_example) == CommandResult {
+        stdout: """
+          c: 11 records
+          p: 12 records
+          The parent's serial number is unchanged. Raise it before you publish.
+
+          """,
+      }
+
+      expect read_file("p") == expected_parent
+      expect read_file("c") == expected_child
+      expect read_file("in") == example
+    }
+  })
+}
+
+test "the options set the origin, the new lifetime and a server's addresses" with scenarios {
+  with_tool(() => {
+    write_file("in", "@ 60 SOA ns admin 1 2 3 4 5\nproj TXT a\n")
+    options = "--origin example.org --ttl 2d --ns NS.proj.example.org.=192.0.2.1,::1"
+    expect run_command("{split_proj} {options}").exit_code == 0
+    expect read_file("p") is some(parent)
+      and parent.ends_with("ns.proj\t172800\tIN\tA\t192.0.2.1\nns.proj\t172800\tIN\tAAAA\t::1\n")
+  })
+}
+
+test "a split that's refused writes nothing" with scenarios {
+  (options, exit_code, reason) = each(
+    ("--ns new.proj.example.org", 1, "new.proj.example.org. is inside the subdomain, and has no"),
+    ("--ns wiki.example.org", 1, "is an alias"),
+    ("", 2, "at least one --ns"),
+    ("--ns a..net", 2, "empty label"),
+    ("--ns new.proj.example.org=1.2.3", 2, "bad IP address"),
+    ("--ns new.proj.example.org=", 2, "bad IP address"),
+    ("--ns a.net --ttl 2147483648", 2, "--ttl takes a lifetime"),
+  )
+  with_tool(() => {
+    outcome = run_command("{split_proj} {options}")
+    expect outcome.exit_code == exit_code and outcome.stderr.contains(reason)
+    expect read_file("p") is none and read_file("c") is none
+  })
+}
+
+test "no file is overwritten" with scenarios {
+  command = "split in proj.example.org --ns a.net"
+  with_tool(() => {
+    for outputs in ["--parent in --child c", "--parent p --child in"] {
+      expect run_command("{command} {outputs}") == failure(3, "in: it already exists")
+    }
+
+    expect run_command("{command} --parent c --child c").exit_code == 2
+    expect read_file("in") == example and read_file("p") is none and read_file("c") is none
+    expect run_command("{command} --parent ./c --child c") == failure(3, "./c: it already exists")
+  })
+}
+
+test "two runs at once never leave a pair of files that don't match" with scenarios {
+  other = each(split_example, "{split_proj} --ns a.net")
+  with_tool(() => check_concurrent(split_example, other, busy: ["already exists"]))
+}
+
+test "whatever fails, the parent never exists without its child, and a second run finishes"
+    with scenarios {
+  with_tool(() => {
+    simulate(() => { _ = run_command(split_example) })
+    parent = read_file("p")
+    child = read_file("c")
+    expect child is none or child == expected_child
+    expect parent is none or (parent == expected_parent and child == expected_child)
+
+    expect run_command(split_example).exit_code == 0
+    expect read_file("p") == expected_parent and read_file("c") == expected_child
+    expect read_file("in") == example
   })
 }

@@ -1,0 +1,26 @@
+// Saves the two new files, and never replaces one.
+import io
+
+// The child goes first, so a parent that has lost records never exists without it. A file that
+// already has the right text counts as saved, which lets a second run finish an interrupted one.
+pub fn save_both(parent: Path, parent_text: [u8], child: Path, child_text: [u8]) {
+  _ = is_saved(parent, parent_text)  // If its name is taken, this fails before the child is saved.
+  save(child, child_text)
+  save(parent, parent_text)
+}
+
+fn save(path: Path, text: [u8]) {
+  if is_saved(path, text) {
+    io.sync(path)
+    io.sync_parent(path)
+  } else {
+    io.save_new(path, text)
+  }
+}
+
+// Fails if anything else has that name.
+fn is_saved(path: Path, text: [u8]) -> Bool {
+  stat = io.stat(path) else return false
+  if stat.kind is not :file or io.read(path) != text { fail io.error(path, :exists) }
+  true
+}
