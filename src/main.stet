@@ -11,6 +11,7 @@ import ./names { Name }
 import ./outputs
 import ./reader
 import ./splitter
+import ./warnings
 
 // Nothing is ever overwritten or removed.
 claim never uses files except [files.read, io.save_new, io.sync, io.sync_parent]
@@ -94,6 +95,10 @@ fn split(zone: cli.File, subdomain: Str, options: Split) {
     files.child.text,
   ) catch e {
     fail not_written(e)
+  }
+
+  for warning in warnings.about(files.parent.records, request) {
+    io.print_error("zonesplit: warning: {warning}")
   }
 
   Console.print("{options.child}: {files.child.records.size} records")

@@ -120,3 +120,10 @@ test "whatever fails, the parent never exists without its child, and a second ru
     expect read_file("in") == example
   })
 }
+
+test "a warning doesn't stop a split" with scenarios {
+  with_tool(() => {
+    outcome = run_command("{split_proj} --ns ns1")
+    expect outcome.exit_code == 0 and outcome.stderr.starts_with("zonesplit: warning: ")
+  })
+}

@@ -1,0 +1,46 @@
+// What doesn't stop a split, but should be looked at before its files are published.
+import ./delegation { Request }
+import ./names { Name }
+import ./records { Record }
+
+// `parent` is the new parent's records.
+pub fn about(parent: [Record], request: Request) -> List<Text> {
+  var warnings = List<Text>()
+  if parent.any(record => record.kind is "RRSIG" | "ZONEMD") {
+    warnings.push(
+      "the zone's signatures or digest no longer fit, so make them again for both files"
+    )
+  }
+
+  if parent.any(record => record.kind == "DS" and record.owner == request.subdomain) {
+    warnings.push(
+      "{request.subdomain} has a DS record, so the new zone has to be signed with that key"
+    )
+  }
+
+  soa = parent.first_where(record => record.kind == "SOA") else panic("the SOA record stays")
+  for server in request.servers {
+    if server.name.is_within(request.subdomain) { continue }
+    if server.name.is_within(soa.owner) {
+      if not parent.any(record => leads_to(record, server.name, soa.owner)) {
+        warnings.push("the zone has no address record for the name server {server.name}")
+      }
+    } else if looks_relative(server.name, request.subdomain, soa.owner) {
+      warnings.push("the name server {server.name} was taken as a full name, outside {soa.owner}")
+    }
+  }
+
+  warnings
+}
+
+// Whether the record is the server's address, or delegates a zone that may have it.
+fn leads_to(record: Record, server: Name, apex: Name) -> Bool {
+  (record.is_address() and record.owner == server)
+    or (record.kind == "NS" and record.owner.is_below(apex) and server.is_within(record.owner))
+}
+
+// Whether it reads like ns1 or ns1.proj, as it would be written in the zone file.
+fn looks_relative(server: Name, subdomain: Name, apex: Name) -> Bool {
+  own_labels = subdomain.labels[..subdomain.labels.size - apex.labels.size]
+  server.labels.size <= 1 or server.labels.ends_with(own_labels)
+}
