@@ -18,10 +18,31 @@ expect_text() {
   grep -qF -- "$2" "$1" || { echo "expected '$2' in $1, but got: $(cat "$1")"; exit 1; }
 }
 
-printf '$TTL 1h\nwww A 192.0.2.1\n' > in
-printf 'www.org.\t3600\tIN\tA\t192.0.2.1\n' > expected
-expect_exit 0 "$PROGRAM" records in --origin org
-diff expected out
+example=$(dirname "$0")/../example
+cp "$example/example.org.zone" in
+
+split_example() {
+  "$PROGRAM" split in proj.example.org "$@" \
+    --ns ns.proj.example.org --ns ns2.proj.example.org=198.51.100.53
+}
+
+expect_exit 0 split_example --parent parent --child child
+diff "$example/expected-parent.zone" parent
+diff "$example/expected-child.zone" child
+
+# Every original record is in one of the new files.
+"$PROGRAM" records in > before
+{ "$PROGRAM" records parent; "$PROGRAM" records child; } > after
+expect_exit 1 grep -vxFf after before
+
+# Neither a link to the input nor a pipe is written to.
+ln -s in link
+mkfifo pipe
+for taken in link pipe; do
+  expect_exit 3 split_example --parent "$taken" --child unwritten
+  test ! -e unwritten
+done
+cmp "$example/example.org.zone" in
 
 expect_exit 2 "$PROGRAM" records missing
 expect_text err 'no such file or folder'
