@@ -62,8 +62,9 @@ pub fn name_positions(kind: Str, words: [[u8]]) -> List<Int> {
     // Any number of rendezvous servers follow the key.
     "HIP" if words.size > 3 => List.filled_by(words.size - 3, at => at + 3)
 
-    // It ends with the name of its prefix, unless that has no bits.
-    "A6" if number_at(words, 0) != 0 => [words.size - 1]
+    // The name of its prefix follows its suffix, and whichever has no bits is left out.
+    "A6" if number_at(words, 0) == 128 => [1]
+    "A6" if number_at(words, 0) != 0 => [2]
     else => []
   }
 }

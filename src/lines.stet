@@ -29,7 +29,8 @@ pub fn Line.error(self, message: Str) -> ZoneError { ZoneError { line: @number, 
 
 pub fn read(file: [u8]) -> List<Line> {
   var lines = List<Line>(), number = 1
-  var rest = file.strip_prefix(byte_order_mark) else file
+  var rest = file
+  while rest.strip_prefix(byte_order_mark) is some(after) { rest = after }
   while not rest.is_empty() {
     line = first_line(rest, number)
     number += line.text.count(byte => byte == '\n')

@@ -17,6 +17,7 @@ test "quotes and backslashes hide semicolons, parentheses and spaces" {
 
 test "a file from Windows has the same words" {
   expect words_of("\u{FEFF}a b\r\n\r\nc ;d\r\n") == ["a|b", "", "c"]
+  expect words_of("\u{FEFF}\u{FEFF}a") == ["a"]
 }
 
 test "what's left open is refused at the line where it starts" {

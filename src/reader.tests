@@ -62,6 +62,7 @@ test "the origin is added to the names in a record's data, and to nothing else" 
     "HIP 2 AB a2V5",
     "A6 64 ::1 %",
     "A6 0 ::1",
+    "A6 128 %",
     "TXT www @",
     `CAA 0 issue "ca"`,
     `TYPE999 \# 1 00`,
@@ -84,6 +85,7 @@ test "a line that can't be understood is refused, with its number and the reason
     ("a 5 CNAM b", "neither a known type"),
     ("a 5 CH TXT b", "nor the class IN"),
     ("a 5 TYPE999 b", "has to begin with"),
+    ("a 5 A6 0.proj", "too few values"),
     ("a 5 MX mail", "too few values"),
     ("a 5 NS b c", "takes 1 value"),
     (`a 5 NS \# 1 00`, "takes 1 value"),
