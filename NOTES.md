@@ -11,3 +11,25 @@
 4. A name server inside the moved subdomain keeps an address record in the parent.
 5. No comment is lost, and a record's comments go where it goes.
 6. No existing file is ever overwritten, and no file is left half written.
+
+## Other rules
+Reading
+- Names are compared with their escapes decoded, and without regard to ASCII case.
+- A record with no lifetime takes the latest `$TTL`, or else the lifetime of the record above. As in BIND, an SOA record with neither uses its own last field, which then acts as a `$TTL`. Any other such record is refused.
+- A lifetime above 2147483647 seconds is refused, and so are a quote that spans lines and a line that begins with `(`.
+- Names and addresses in a record's data are checked. The rest is copied as it's written.
+- A type that isn't known needs RFC 3597's form, `TYPE999 \# 1 00`. SOA, NS, A and AAAA records can't be in that form.
+
+Splitting
+- The zone has one SOA record, which may be repeated exactly, as a zone transfer does.
+- The subdomain's own DS records stay in the parent.
+- The child's SOA record is the parent's, with the first `--ns` as its primary server.
+- Without `--ttl`, new NS and address records live as long as the parent's first NS record, or else its SOA record.
+- An address given with `--ns` is refused if the server is outside the subdomain, or if the zone has addresses of that family for it and this isn't one.
+- There's a warning for a signed zone, a DS record at the subdomain, a name server in the parent with no address record, and a name server that looks like a relative name.
+
+Layout
+- A record's comments are those on its lines and directly above it. Those directly below it count too if they end a paragraph, or are indented to continue its own.
+- Any other comment stays in the parent, and is copied to the child if the next record moves.
+- The parent keeps all its directives, and the pointers stand where the first moved record was. If the original needed `--origin`, so does the parent.
+- New lines end as the original's first line does. A byte-order mark is dropped.
