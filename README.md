@@ -9,7 +9,7 @@ Moves a subdomain of a DNS zone into a zone file of its own, without changing wh
         --ns ns.proj.example.org --ns ns2.proj.example.org=198.51.100.53 \
         --parent tmp/parent.zone --child tmp/child.zone
 
-That turns [this zone](example/example.org.zone) into [this parent](example/expected-parent.zone) and [this child](example/expected-child.zone). A line in the parent only changes if it inherited something from one that left. **Raise the parent's serial number before you publish it.**
+That turns [this zone](example/example.org.zone) into [this parent](example/expected-parent.zone) and [this child](example/expected-child.zone). A line in the parent only changes if it would now inherit a different owner or lifetime. **Raise the parent's serial number before you publish it.**
 
 | Option | Meaning |
 |-|-|

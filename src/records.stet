@@ -15,6 +15,10 @@ pub fn Record.is_address(self) -> Bool { @kind == "A" or @kind == "AAAA" }
 
 // The server that an NS record points to.
 pub fn Record.name_server(self) -> Name? {
+  claim every server: Name {
+    (result == server) == (@kind == "NS" and @fields == [Field.name(server)])
+  }
+
   if @kind == "NS" and @fields is [:name(server)] { server } else { none }
 }
 
