@@ -17,6 +17,8 @@ const registered: Map<Text, Int> = parse_registry("""
 // Some servers and DNS hosts have these too.
 const unregistered: List<Text> = ["ALIAS", "ANAME", "LUA"]
 
+const time_digits = 14  // YYYYMMDDHHMMSS
+
 fn parse_registry(text: Str) -> Map<Text, Int> {
   var numbers = Map<Text, Int>()
   for pair in text.words() {
@@ -53,6 +55,9 @@ pub fn name_positions(kind: Str, words: [[u8]]) -> List<Int> {
     "PX" => [1, 2]
     "SRV" | "DSYNC" => [3]
     "NAPTR" => [5]
+
+    // A SIG may leave out its fourth value, a lifetime, and then has a time there (RFC 2535, 7.2).
+    "SIG" if words.get(3) is some(word) and word.size == time_digits => [6]
     "RRSIG" | "SIG" => [7]
 
     // A gateway of type 3 is a name, and the others are addresses.
@@ -62,8 +67,9 @@ pub fn name_positions(kind: Str, words: [[u8]]) -> List<Int> {
     // Any number of rendezvous servers follow the key.
     "HIP" if words.size > 3 => List.filled_by(words.size - 3, at => at + 3)
 
-    // The name of its prefix follows its suffix, and whichever has no bits is left out.
-    "A6" if number_at(words, 0) == 128 => [1]
+    // The name of its prefix follows its suffix. A prefix with no bits is left out, and a suffix
+    // with none may be (RFC 2874, 3.1.3).
+    "A6" if number_at(words, 0) == 128 and words.size == 2 => [1]
     "A6" if number_at(words, 0) != 0 => [2]
     else => []
   }
