@@ -22,7 +22,7 @@ Reading
 
 Splitting
 - The zone has one SOA record, which may be repeated exactly, as a zone transfer does.
-- The subdomain's own DS records stay in the parent.
+- The subdomain's own DS records stay in the parent, so a subdomain that has nothing else is refused.
 - The child's SOA record is the parent's, with the first `--ns` as its primary server.
 - Without `--ttl`, new NS and address records live as long as the parent's first NS record, or else its SOA record.
 - An address given with `--ns` is refused if the server is outside the subdomain, or if the zone has addresses of that family for it and this isn't one.

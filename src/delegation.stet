@@ -90,7 +90,7 @@ fn check_subdomain(zone: [Record], apex: Name, subdomain: Name) {
     }
   }
 
-  if not zone.any(record => record.owner.is_within(subdomain)) {
+  if not zone.any(record => record.moves_with(subdomain)) {
     fail refusal("{subdomain} has no records to move")
   }
 }

@@ -31,6 +31,7 @@ fn why_refused(zone: [Record], request: Request) -> Text {
 test "a zone that wouldn't work after the split is refused" {
   (lines, reason) = each(
     ("myproj TXT x", "proj.org. has no records"),
+    ("proj DS 1 13 2 AB", "proj.org. has no records"),
     ("proj NS b.net.", "proj.org. is already delegated"),
     ("proj CNAME www", "proj.org. is a CNAME"),
     ("@ DNAME net.\nproj TXT x", "hidden by the DNAME"),

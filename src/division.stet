@@ -1,7 +1,7 @@
 // Decides which records go in which file.
 import ./delegation { Delegation }
 import ./names { Name }
-import ./records { Record }
+import ./records { Record, belongs_to }
 
 pub data Division { parent: List<Record>, child: List<Record>, boundary: Boundary }
 
@@ -11,23 +11,10 @@ pub data Boundary { subdomain: Name, servers: Set<Name> }
 // Nobody could reach this name server, since the parent would have no address for it.
 pub data NoAddress { server: Name }
 
-pub fn Boundary.is_in_child(self, record: Record) -> Bool { moves(record, @subdomain) }
+pub fn Boundary.is_in_child(self, record: Record) -> Bool { record.moves_with(@subdomain) }
 
 pub fn Boundary.is_in_parent(self, record: Record) -> Bool {
-  not moves(record, @subdomain) or (record.is_address() and @servers.has(record.owner))
-}
-
-// The subdomain's DS records are the parent's to publish (RFC 4035, section 2.4).
-fn moves(record: Record, subdomain: Name) -> Bool {
-  if record.kind == "DS" {
-    record.owner.is_below(subdomain)
-  } else {
-    record.owner.is_within(subdomain)
-  }
-}
-
-pub spec fn belongs_to(record: Record, subdomain: Name) -> Bool {
-  record.owner.is_within(subdomain) and not (record.kind == "DS" and record.owner == subdomain)
+  not record.moves_with(@subdomain) or (record.is_address() and @servers.has(record.owner))
 }
 
 pub spec fn is_address_of(record: Record, server: Name) -> Bool {
@@ -116,14 +103,14 @@ spec fn Boundary.covers(self, pointer: Record) -> Bool {
 
 fn find_boundary(zone: [Record], added: [Record], subdomain: Name) -> Boundary {
   claim every pointer in added { result.covers(pointer) }
-  claim every pointer in zone { moves(pointer, subdomain) or result.covers(pointer) }
+  claim every pointer in zone { pointer.moves_with(subdomain) or result.covers(pointer) }
   claim every server in result.servers {
     (any pointer in added { pointer.name_server() == server }) or any pointer in zone {
-      pointer.name_server() == server and not moves(pointer, subdomain)
+      pointer.name_server() == server and not pointer.moves_with(subdomain)
     }
   }
 
-  pointers = zone.filter(record => record.kind == "NS" and not moves(record, subdomain)) + added
+  pointers = zone.filter(record => record.kind == "NS" and not record.moves_with(subdomain)) + added
   servers = pointers.filter_map(record => record.name_server())
   Boundary { subdomain, servers: Set.of(servers.filter(server => server.is_within(subdomain))) }
 }

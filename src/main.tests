@@ -88,6 +88,18 @@ test "a split that's refused writes nothing" with scenarios {
   })
 }
 
+test "a zone with a mistake, or with nothing to move, is refused" with scenarios {
+  (line, message) = each(
+    ("proj A ::1", "in:3: ::1 isn't an address for an A record"),
+    ("proj DS 1 13 2 AB", "proj.example.org. has no records to move"),
+  )
+  with_tool(() => {
+    write_file("in", "$ORIGIN example.org.\n@ 60 SOA ns admin 1 2 3 4 5\n{line}\n")
+    expect run_command("{split_proj} --ns a.net") == failure(1, message)
+    expect read_file("p") is none and read_file("c") is none
+  })
+}
+
 test "no file is overwritten" with scenarios {
   command = "split in proj.example.org --ns a.net"
   with_tool(() => {

@@ -13,6 +13,18 @@ pub data Record { owner: Name, ttl: Ttl, kind: Kind, fields: List<Field> }
 
 pub fn Record.is_address(self) -> Bool { @kind == "A" or @kind == "AAAA" }
 
+// Whether the record goes to the subdomain's own zone. The subdomain's DS records are the parent's
+// to publish (RFC 4035, section 2.4).
+pub fn Record.moves_with(self, subdomain: Name) -> Bool {
+  claim result == belongs_to(self, subdomain)
+
+  if @kind == "DS" { @owner.is_below(subdomain) } else { @owner.is_within(subdomain) }
+}
+
+pub spec fn belongs_to(record: Record, subdomain: Name) -> Bool {
+  record.owner.is_within(subdomain) and not (record.kind == "DS" and record.owner == subdomain)
+}
+
 // The server that an NS record points to.
 pub fn Record.name_server(self) -> Name? {
   claim every server: Name {

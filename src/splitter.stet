@@ -1,10 +1,10 @@
 // A whole split, from the lines of one file to the bytes of two.
 import ./delegation { Request }
-import ./division { belongs_to, has_glue }
+import ./division { has_glue }
 import ./layout
 import ./names { Name }
 import ./reader { Entry }
-import ./records { Record }
+import ./records { Record, belongs_to }
 
 // A new file, and the records that were read back from its text. Only `read_back` makes one.
 pub type ZoneFile { pub readonly text: List<u8>, pub readonly records: List<Record> }
