@@ -1,161 +1,239 @@
-// Writes zone files whose meaning is known beforehand, in every style of inheritance, and compares
-// each split with what the spec asks for. Names here are plain text, and never the program's own.
-import ./helpers { request_for, server }
+// Compares splits of generated zones with what the spec asks for.
+import server/scenarios { read_file, run_command }
+import ./helpers { name, server }
+import ./delegation { Request }
+import ./main
+import ./names { Name }
 import ./reader
-import ./splitter { ZoneFile }
+import ./samples { Address, Format, Host, Known, Row, Sample, Seconds, Step, Value }
+import ./splitter
 
-table Host    | full: Str          | is_inside: Bool {
-  apex        | "org."             | false
-  proj        | "proj.org."        | true
-  server      | "ns.proj.org."     | true
-  deep        | "a.ci.proj.org."   | true
-  lookalike   | "myproj.org."      | false
-  escaped_dot | `my\.proj.org.`    | false
-  namesake    | "proj.myproj.org." | false
+type Addresses = List<Address> where it.size <= 3
+type NewServer { host: Host, addresses: Addresses = [] }
+
+// What the user asks for.
+type Order {
+  is_two_levels_down: Bool = false,
+  first: NewServer,
+  second: NewServer? = none,
+  ttl: Seconds? = none,
 }
 
-type Value = address | text(Host) | mail(Host) | pointer(Host)
-type Style = inherited | relative | absolute | capitals
-type Seconds = Int where 1 <= it <= 3
-
-type Row {
-  owner: Host,
-  value: Value,
-  ttl: Seconds?,
-  style: Style,
-  is_wrapped: Bool,
-  has_comments: Bool,
+fn Order.subdomain(self) -> Host {
+  if @is_two_levels_down { :ci } else { :proj }
 }
 
-type Step = row(Row) | origin(Host) | default_ttl(Seconds) | loose_comment
-
-// A record as it's printed in full, with the comments above and beside it.
-type Known { owner: Host, value: Value, ttl: Int, printed: Text, comments: List<Text> }
-
-type Sample {
-  text: Text = "$ORIGIN org.\n@ 9 SOA ns admin 1 2 3 4 5\n",
-  known: List<Known> = [],
-  loose_comments: List<Text> = [],
-  origin: Host = :apex,
-  owner: Host = :apex,
-  default_ttl: Int? = none,
-  last_ttl: Int = 9,
+fn Order.servers(self) -> List<NewServer> {
+  if @second is some(second) { [@first, second] } else { [@first] }
 }
 
-fn Sample.spell(self, host: Host, style: Style) -> Text {
-  if style is :absolute { return host.full }
-  if host == @origin { return "@" }
-  if host is :escaped_dot and @origin is :proj { return host.full }
-  short = host.full.trim_suffix(".{@origin.full}")
-  if style is :capitals { short.upper_ascii() } else { short }
+fn Order.moves(self, row: Row) -> Bool {
+  row.owner.is_below(@subdomain()) or (row.owner == @subdomain() and row.value is not :ds)
 }
 
-fn Sample.spell_value(self, value: Value, style: Style) -> Text {
-  match value {
-    :address => "A 10.0.{@known.size / 256}.{@known.size % 256}"
-    :text(host) => "TXT {host.full.trim_suffix(".org.")}"
-    :mail(host) => "MX {@known.size} {@spell(host, style)}"
-    :pointer(host) => "NS {@spell(host, style)}"
+// Whether the row hides the subdomain, or makes it or a new server an alias.
+fn Order.is_blocked_by(self, row: Row) -> Bool {
+  needed = [@subdomain()] + @servers().map(each => each.host)
+  match row.value {
+    :pointer(_) => row.owner is not :apex and @subdomain().is_within(row.owner)
+    :cname(_) => needed.has(row.owner)
+    :dname(_) => needed.any(host => host.is_below(row.owner))
+    else => false
   }
 }
 
-fn Sample.add_row(edit self, row: Row) {
-  inherits_owner = row.style is :inherited and row.owner == @owner
-  owner = if inherits_owner { "" } else { @spell(row.owner, row.style) }
-  stated_ttl = if row.ttl is some(seconds) { "{seconds}s" } else { "" }
-  value = @spell_value(row.value, row.style)
-  rest = if row.is_wrapped {
-    "(\nIN {stated_ttl}\n{value.replace(" ", "\n")})"
+fn addresses_of(host: Host, rows: [Row]) -> List<Address> {
+  rows.filter_map(row => if row.owner == host and row.value is :address(at) { at } else { none })
+}
+
+fn has_family(host: Host, address: Address, rows: [Row]) -> Bool {
+  addresses_of(host, rows).any(known => known.kind == address.kind)
+}
+
+fn Order.may_give(self, host: Host, address: Address, rows: [Row]) -> Bool {
+  host.is_within(@subdomain())
+    and (addresses_of(host, rows).has(address) or not has_family(host, address, rows))
+}
+
+// The servers inside the subdomain that the new parent points to.
+fn Order.glued(self, rows: [Row]) -> List<Host> {
+  pointed_to = rows.filter_map(row => if row.value is :pointer(host) and not @moves(row) {
+    host
   } else {
-    "{stated_ttl} {value}"
-  }
+    none
+  })
 
-  comments: List<Text> = if row.has_comments {
-    ["; above {@known.size}\n", "; beside {@known.size}\n"]
-  } else {
-    []
-  }
-
-  @text.add(
-    if comments is [above, beside] { "{above}{owner} {rest}{beside}" } else { "{owner} {rest}\n" }
-  )
-
-  ttl = row.ttl else @default_ttl else @last_ttl
-  printed = "{row.owner.full} {ttl} IN {@spell_value(row.value, :absolute)}"
-  @known.push(Known { owner: row.owner, value: row.value, ttl, printed, comments })
-  @owner = row.owner
-  @last_ttl = ttl
+  (pointed_to + @servers().map(each => each.host)).filter(host => host.is_within(@subdomain()))
 }
 
-fn Sample.add(edit self, step: Step) {
-  match step {
-    :row(row) => @add_row(row)
-    :origin(host) => {
-      @add_loose_line("$ORIGIN {@spell(host, :relative)}")
-      @origin = host
+fn Order.unreachable(self, rows: [Row]) -> List<Host> {
+  @glued(rows).filter(host => {
+    addresses_of(host, rows).is_empty()
+      and @servers().all(each => each.host != host or each.addresses.is_empty())
+  })
+}
+
+fn Order.is_valid(self, rows: [Row]) -> Bool {
+  rows.any(row => @moves(row))
+    and not rows.any(row => @is_blocked_by(row))
+    and @second?.host != @first.host
+    and @servers().all(each => each.addresses.all(address => @may_give(each.host, address, rows)))
+    and @unreachable(rows).is_empty()
+}
+
+fn rows_in(steps: [Step]) -> List<Row> {
+  steps.filter_map(step => if step is :row(row) { row } else { none })
+}
+
+type Case { format: Format = Format {}, steps: List<Step>, order: Order }
+
+// Most long cases would be refused, so this takes out just what's in the way. Any row that it has
+// to add is written like `spare`.
+fn Case.made_valid(self, spare: Row) -> Case {
+  var order = @order
+  if order.second?.host == order.first.host { order.second = none }
+  var steps = @steps.filter(step => not (step is :row(row) and order.is_blocked_by(row)))
+  rows = rows_in(steps)
+  order.first = order.with_allowed_addresses(order.first, rows)
+  order.second = order.second.map(second => order.with_allowed_addresses(second, rows))
+
+  for host in order.unreachable(rows) {
+    steps.insert(steps.size / 2, :row(Row { ..spare, owner: host, value: :address(:first_v6) }))
+  }
+
+  if not rows_in(steps).any(row => order.moves(row)) {
+    steps.push(:row(Row { ..spare, owner: order.subdomain(), value: :mail(spare.owner) }))
+  }
+
+  Case { format: @format, steps, order }
+}
+
+fn Order.with_allowed_addresses(self, new: NewServer, rows: [Row]) -> NewServer {
+  NewServer { ..new, addresses: new.addresses.filter(each => @may_give(new.host, each, rows)) }
+}
+
+fn Case.origin(self) -> Name? {
+  if @format.needs_origin { name("org") } else { none }
+}
+
+// The new NS and address records.
+fn Order.added(self, sample: Sample) -> List<Text> {
+  parents_pointer =
+    sample.known.first_where(known => known.row.owner is :apex and known.row.value is :pointer(_))
+  ttl: Int = @ttl else parents_pointer?.ttl else sample.soa_ttl
+  rows = sample.known.map(known => known.row)
+  var added = @servers().map(each => "{@subdomain().full} {ttl} IN NS {each.host.full}")
+  for new in @servers() {
+    for address in new.addresses {
+      if has_family(new.host, address, rows) { continue }
+      added.push_unique("{new.host.full} {ttl} IN {address.kind} {address.digits}")
     }
-    :default_ttl(seconds) => {
-      @add_loose_line("$TTL {seconds}")
-      @default_ttl = seconds
-    }
-    :loose_comment => @add_loose_line("\n")
   }
+
+  added
 }
 
-fn Sample.add_loose_line(edit self, start: Str) {
-  comment = "; loose {@loose_comments.size}\n"
-  @text.add("{start}{comment}\n")
-  @loose_comments.push(comment)
+fn printed(file: [u8], origin: Name?) -> List<Text> {
+  reader.records_in(reader.read(file, origin))
+    .map(record => record.spell(none).utf8_lossy().replace("\t", " "))
 }
 
-fn printed(file: ZoneFile) -> List<Text> {
-  file.records.map(record => record.spell(none).utf8_lossy().replace("\t", " ")).sorted()
-}
-
-fn expect_holds(file: ZoneFile, sample: Sample, added: List<Text>, is_wanted: fn(Known) -> Bool) {
-  wanted = sample.known.filter(is_wanted).map(known => known.printed)
-  expect printed(file) == (wanted + added).sorted()
-  for known in sample.known {
-    for comment in known.comments { expect file.text.contains(comment) == is_wanted(known) }
-  }
-}
-
-test "a split matches the model" (before: List<Step>, glue: Row, after: List<Step>) {
-  var sample = Sample {}
-  for step in before { sample.add(step) }
-  sample.add_row(Row { ..glue, owner: :server, value: :address })
-  for step in after { sample.add(step) }
-
-  var servers: List<Host> = [:server]
-  for known in sample.known {
-    if known.value is :pointer(host) and host.is_inside and not known.owner.is_inside {
-      servers.push(host)
+fn Case.expect_files(self, sample: Sample, parent: [u8], child: [u8]) {
+  order = @order
+  added = order.added(sample)
+  glued = order.glued(rows_in(@steps))
+  var in_parent: List<Text> = ["org. {sample.soa_ttl} IN SOA ns.org. admin.org. 1 2 3 4 5"]
+  var in_child = [
+    "{order.subdomain().full} {sample.soa_ttl} IN SOA {order.first.host.full} admin.org. 1 2 3 4 5",
+  ] + added
+  first_moved = sample.known.find_where(known => order.moves(known.row))
+  for at, known in sample.known {
+    moves = order.moves(known.row)
+    stays = not moves or (known.row.value is :address(_) and glued.has(known.row.owner))
+    if at == first_moved { in_parent += added }
+    if stays { in_parent.push(known.printed) }
+    if moves { in_child.push(known.printed) }
+    for comment in known.comments {
+      expect parent.contains(comment) == stays and child.contains(comment) == moves
     }
   }
 
-  is_delegated = sample.known.any(known => known.owner is :proj and known.value is :pointer(_))
-  has_addresses =
-    servers.all(host => sample.known.any(known => known.owner == host and known.value is :address))
+  expect printed(parent, @origin()) == in_parent
+  expect printed(child, none) == in_child
+  for comment in sample.loose_comments { expect parent.contains(comment) }
 
-  entries = reader.read(sample.text, none)
-  files = splitter.split(entries, none, request_for([server("ns.proj.org")])) catch _ {
-    expect is_delegated or not has_addresses
+  for file in [parent, child] {
+    returns = file.count(byte => byte == '\r')
+    expect returns == if @format.is_from_windows { file.count(byte => byte == '\n') } else { 0 }
+  }
+}
+
+// Splits the case, and expects either a refusal or the two files, as the model says.
+fn Case.check(self) {
+  sample = Sample(@format, @steps)
+  request = Request {
+    subdomain: name(@order.subdomain().full),
+    servers: @order.servers().map(new => {
+      server(new.host.full, new.addresses.map(address => "{address.digits}"))
+    }),
+    ttl: @order.ttl,
+  }
+
+  is_valid = @order.is_valid(rows_in(@steps))
+  entries = reader.read(sample.text, @origin())
+  files = splitter.split(entries, @origin(), request) catch _ {
+    expect not is_valid
     return
   }
 
-  expect has_addresses and not is_delegated
+  expect is_valid
+  @expect_files(sample, files.parent.text, files.child.text)
+}
 
-  // The new pointer lives as long as the parent's first, or else as long as its SOA record.
-  parents_pointer =
-    sample.known.first_where(known => known.owner is :apex and known.value is :pointer(_))
-  pointer = "proj.org. {parents_pointer?.ttl else 9} IN NS ns.proj.org."
-  child_soa = "proj.org. 9 IN SOA ns.proj.org. admin.org. 1 2 3 4 5"
-  expect_holds(files.child, sample, [child_soa, pointer], known => known.owner.is_inside)
+test "a zone is split or refused as the model says" (case: Case) { case.check() }
 
-  parent_soa = "org. 9 IN SOA ns.org. admin.org. 1 2 3 4 5"
-  expect_holds(files.parent, sample, [parent_soa, pointer], known => {
-    not known.owner.is_inside or (known.value is :address and servers.has(known.owner))
+test "a valid zone always gets through" (case: Case, spare: Row) {
+  valid = case.made_valid(spare)
+  expect valid.order.is_valid(rows_in(valid.steps))
+  valid.check()
+}
+
+test "each record is handled as the model says, alone and beside one that moves" {
+  new = each(
+    NewServer { host: :foreign },
+    NewServer { host: :server },
+    NewServer { host: :deep, addresses: [:first_v4] },
+  )
+  order = Order { is_two_levels_down: each(false, true), first: new }
+  var values: List<Value> = [:ds, :text(:proj), :cname(:ci), :dname(:ci)]
+  values += Address.all.map(address => Value.address(address))
+  values += Host.all.map(host => Value.pointer(host))
+  for owner in Host.all {
+    for value in values {
+      row = Step.row(Row { owner, value })
+      Case { steps: [row], order }.check()
+      Case { steps: [row, :row(Row { owner: :deep, value: :text(:proj) })], order }.check()
+    }
+  }
+}
+
+fn Case.command_line(self) -> Text {
+  var line = "split in {@order.subdomain().full} --parent p --child c"
+  if @format.needs_origin { line.add(" --origin org") }
+  if @order.ttl is some(seconds) { line.add(" --ttl {seconds}s") }
+  for new in @order.servers() {
+    addresses = new.addresses.map(address => address.digits).join(",")
+    line.add(" --ns '{new.host.full}{if addresses.is_empty() { "" } else { "=" }}{addresses}'")
+  }
+
+  line
+}
+
+test "the command itself saves what the model says" (case: Case, spare: Row) with scenarios {
+  valid = case.made_valid(spare)
+  sample = Sample(valid.format, valid.steps)
+  scenarios.run(main.main, autostart: false, files: [("in", sample.text)], () => {
+    expect run_command(valid.command_line()).exit_code == 0
+    valid.expect_files(sample, read_file("p") else "", read_file("c") else "")
   })
-
-  for comment in sample.loose_comments { expect files.parent.text.contains(comment) }
 }

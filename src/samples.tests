@@ -1,0 +1,167 @@
+// Writes zone files whose meaning is known beforehand, in every style of inheritance. Names here
+// are plain text, and never the program's own.
+
+pub table Host | full: Str {
+  apex         | "org."
+  proj         | "proj.org."
+  server       | "ns.proj.org."
+  ci           | "ci.proj.org."
+  deep         | "a.ci.proj.org."
+  lookalike    | "myproj.org."
+  escaped_dot  | `my\.proj.org.`
+  namesake     | "proj.myproj.org."
+  foreign      | "proj.net."
+}
+
+table parent_of(host: Host) -> Host? {
+  :apex or :foreign                   => none
+  :proj or :lookalike or :escaped_dot => :apex
+  :server or :ci                      => :proj
+  :deep                               => :ci
+  :namesake                           => :lookalike
+}
+
+pub fn Host.is_below(self, other: Host) -> Bool {
+  parent_of(self) is some(parent) and parent.is_within(other)
+}
+
+pub fn Host.is_within(self, other: Host) -> Bool { self == other or @is_below(other) }
+
+pub table Address | kind: Str | digits: Str {
+  first_v4        | "A"       | "192.0.2.1"
+  second_v4       | "A"       | "192.0.2.2"
+  first_v6        | "AAAA"    | "2001:db8::1"
+  second_v6       | "AAAA"    | "2001:db8::2"
+}
+
+pub type Value =
+  | address(Address)
+  | text(Host)
+  | mail(Host)
+  | pointer(Host)
+  | cname(Host)
+  | dname(Host)
+  | ds
+
+pub type Style = inherited | relative | absolute | capitals
+pub type Seconds = Int where 0 <= it <= 3
+
+pub data Row {
+  owner: Host,
+  value: Value,
+  ttl: Seconds? = none,
+  style: Style = :relative,
+  is_wrapped: Bool = false,
+  has_comments: Bool = false,
+}
+
+pub type Step = row(Row) | origin(Host) | default_ttl(Seconds) | loose_comment
+
+// How the whole file is written.
+pub data Format {
+  needs_origin: Bool = false,
+  soa_has_no_ttl: Bool = false,
+  is_from_windows: Bool = false,
+  is_last_line_open: Bool = false,
+}
+
+// A record as it's printed in full, with the comments above and beside it.
+pub data Known { row: Row, ttl: Int, printed: Text, comments: List<Text> }
+
+// A zone for org. `known` is its records, apart from the SOA record that comes first.
+pub data Sample {
+  text: Text,
+  soa_ttl: Int,
+  known: List<Known> = [],
+  loose_comments: List<Text> = [],
+  origin: Host = :apex,
+  owner: Host = :apex,
+  default_ttl: Int? = none,
+  last_ttl: Int,
+}
+
+pub fn Sample.new(format: Format, steps: [Step]) -> Sample {
+  var sample = if format.soa_has_no_ttl {
+    Sample { text: "@ SOA ns admin 1 2 3 4 5\n", soa_ttl: 5, default_ttl: 5, last_ttl: 5 }
+  } else {
+    Sample { text: "@ 9 SOA ns admin 1 2 3 4 5\n", soa_ttl: 9, last_ttl: 9 }
+  }
+
+  if not format.needs_origin { sample.text.insert(0, "$ORIGIN org.\n") }
+  for step in steps { sample.add(step) }
+  if format.is_last_line_open { _ = sample.text.pop() }
+  if format.is_from_windows { sample.text = sample.text.replace("\n", "\r\n") }
+  sample
+}
+
+fn Sample.spell(self, host: Host, style: Style) -> Text {
+  if style is :absolute or not host.is_within(@origin) { return host.full }
+  if host == @origin { return "@" }
+  short = host.full.trim_suffix(".{@origin.full}")
+  if style is :capitals { short.upper_ascii() } else { short }
+}
+
+fn Sample.spell_value(self, value: Value, style: Style) -> Text {
+  match value {
+    :address(address) => "{address.kind} {address.digits}"
+    :text(host) => "TXT {host.full.trim_suffix(".org.")}"
+    :mail(host) => "MX {@known.size} {@spell(host, style)}"
+    :pointer(host) => "NS {@spell(host, style)}"
+    :cname(host) => "CNAME {@spell(host, style)}"
+    :dname(host) => "DNAME {@spell(host, style)}"
+    :ds => "DS {@known.size} 13 2 AB"
+  }
+}
+
+fn Sample.add_row(edit self, row: Row) {
+  inherits_owner = row.style is :inherited and row.owner == @owner
+  owner = if inherits_owner { "" } else { @spell(row.owner, row.style) }
+  stated_ttl = if row.ttl is some(seconds) { "{seconds}s" } else { "" }
+  value = @spell_value(row.value, row.style)
+  rest = if row.is_wrapped {
+    "(\nIN {stated_ttl}\n{value.replace(" ", "\n")})"
+  } else {
+    "{stated_ttl} {value}"
+  }
+
+  comments: List<Text> = if row.has_comments {
+    ["; above {@known.size}.", "; beside {@known.size}."]
+  } else {
+    []
+  }
+
+  @text.add(
+    if comments is [above, beside] {
+      "{above}\n{owner} {rest}{beside}\n"
+    } else {
+      "{owner} {rest}\n"
+    }
+  )
+
+  ttl = row.ttl else @default_ttl else @last_ttl
+  printed = "{row.owner.full} {ttl} IN {@spell_value(row.value, :absolute)}"
+  @known.push(Known { row, ttl, printed, comments })
+  @owner = row.owner
+  @last_ttl = ttl
+}
+
+fn Sample.add(edit self, step: Step) {
+  match step {
+    :row(row) => @add_row(row)
+    :origin(host) => {
+      @add_loose_line("$ORIGIN {@spell(host, :relative)}")
+      @origin = host
+    }
+    :default_ttl(seconds) => {
+      @add_loose_line("$TTL {seconds}")
+      @default_ttl = seconds
+    }
+    :loose_comment => @add_loose_line("\n")
+  }
+}
+
+fn Sample.add_loose_line(edit self, start: Str) {
+  comment = "; loose {@loose_comments.size}."
+  @text.add("{start}{comment}\n\n")
+  @loose_comments.push(comment)
+}
