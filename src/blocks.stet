@@ -9,6 +9,14 @@ pub data Block {
   own: [Entry],      // The record's line, with its comments above and below.
 }
 
+// Such a comment would seem to be about a record that came straight after it.
+pub fn Block.ends_with_comment(self) -> Bool { @own[@own.size - 1].line.is_comment() }
+
+// Such a comment would seem to continue one that came straight before it.
+pub fn Block.begins_with_indented_comment(self) -> Bool {
+  @own[0].line.is_comment() and @own[0].line.is_indented()
+}
+
 // Returns a block for each record, and the lines that come after the last.
 pub fn group(entries: [Entry]) -> (List<Block>, [Entry]) {
   var blocks = List<Block>()

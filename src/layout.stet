@@ -22,6 +22,8 @@ pub fn parent_file(
 
     stays = boundary.is_in_parent(block.record)
     if stays {
+      has_new_neighbor = follows_gap and block.lead_in.is_empty()
+      if has_new_neighbor and block.begins_with_indented_comment() { writer.end_paragraph() }
       for entry in block.own { writer.copy_entry(entry) }
     }
 
@@ -57,8 +59,21 @@ pub fn child_file(entries: [Entry], new: Delegation, boundary: Boundary) -> List
   writer.end_paragraph()
 
   (blocks, _) = group(entries)
+  var follows_gap = false, follows_comment = false
   for block in blocks {
-    if boundary.is_in_child(block.record) { move_block(edit writer, block) }
+    moves = boundary.is_in_child(block.record)
+    if moves {
+      // Where lines stay behind, a blank one keeps each comment with its own record.
+      has_new_neighbor = follows_gap or not block.lead_in.is_empty()
+      if has_new_neighbor and (follows_comment or block.begins_with_indented_comment()) {
+        writer.end_paragraph()
+      }
+
+      move_block(edit writer, block)
+      follows_comment = block.ends_with_comment()
+    }
+
+    follows_gap = not moves
   }
 
   writer.text

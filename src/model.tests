@@ -1,10 +1,12 @@
 // Compares splits of generated zones with what the spec asks for.
 import server/scenarios { read_file, run_command }
+import ./blocks
 import ./helpers { name, server }
 import ./delegation { Request }
 import ./main
 import ./names { Name }
 import ./reader
+import ./records { Record }
 import ./samples { Address, Format, Host, Known, Row, Sample, Seconds, Step, Value }
 import ./splitter
 
@@ -64,6 +66,10 @@ fn Order.glued(self, rows: [Row]) -> List<Host> {
   })
 
   (pointed_to + @servers().map(each => each.host)).filter(host => host.is_within(@subdomain()))
+}
+
+fn Order.stays(self, row: Row, rows: [Row]) -> Bool {
+  not @moves(row) or (row.value is :address(_) and @glued(rows).has(row.owner))
 }
 
 fn Order.unreachable(self, rows: [Row]) -> List<Host> {
@@ -133,38 +139,76 @@ fn Order.added(self, sample: Sample) -> List<Text> {
   added
 }
 
+fn in_full(record: Record) -> Text { record.spell(none).utf8_lossy().replace("\t", " ") }
+
 fn printed(file: [u8], origin: Name?) -> List<Text> {
-  reader.records_in(reader.read(file, origin))
-    .map(record => record.spell(none).utf8_lossy().replace("\t", " "))
+  reader.records_in(reader.read(file, origin)).map(in_full)
 }
 
 fn Case.expect_files(self, sample: Sample, parent: [u8], child: [u8]) {
   order = @order
   added = order.added(sample)
-  glued = order.glued(rows_in(@steps))
+  rows = rows_in(@steps)
   var in_parent: List<Text> = ["org. {sample.soa_ttl} IN SOA ns.org. admin.org. 1 2 3 4 5"]
   var in_child = [
     "{order.subdomain().full} {sample.soa_ttl} IN SOA {order.first.host.full} admin.org. 1 2 3 4 5",
   ] + added
   first_moved = sample.known.find_where(known => order.moves(known.row))
   for at, known in sample.known {
-    moves = order.moves(known.row)
-    stays = not moves or (known.row.value is :address(_) and glued.has(known.row.owner))
     if at == first_moved { in_parent += added }
-    if stays { in_parent.push(known.printed) }
-    if moves { in_child.push(known.printed) }
-    for comment in known.comments {
-      expect parent.contains(comment) == stays and child.contains(comment) == moves
-    }
+    if order.stays(known.row, rows) { in_parent.push(known.printed) }
+    if order.moves(known.row) { in_child.push(known.printed) }
   }
 
   expect printed(parent, @origin()) == in_parent
   expect printed(child, none) == in_child
-  for comment in sample.loose_comments { expect parent.contains(comment) }
+  @expect_comments(sample, parent, child)
 
   for file in [parent, child] {
     returns = file.count(byte => byte == '\r')
     expect returns == if @format.is_from_windows { file.count(byte => byte == '\n') } else { 0 }
+  }
+}
+
+// No generated record has a semicolon in its data.
+fn comments_in(file: [u8]) -> List<Text> {
+  file.utf8_lossy().lines().filter_map(line => line.cut(';').1.map(rest => ";{rest}"))
+}
+
+// Each file has its comments once and in order, and each is still about the same record.
+fn Case.expect_comments(self, sample: Sample, parent: [u8], child: [u8]) {
+  rows = rows_in(@steps)
+  first_moved = rows.find_where(row => @order.moves(row))
+  var in_parent = List<Text>(), in_child = List<Text>()
+  for at, known in sample.known {
+    in_parent += known.loose
+    if at == first_moved {
+      in_parent.push("; {@order.subdomain().full} is delegated to its own name servers")
+    }
+
+    if @order.stays(known.row, rows) { in_parent += known.comments }
+    if @order.moves(known.row) { in_child += known.loose + known.comments }
+  }
+
+  expect comments_in(parent) == in_parent + sample.loose
+  expect comments_in(child) == in_child
+  expect_beside(parent, @origin(), sample.known.filter(known => @order.stays(known.row, rows)))
+  expect_beside(child, none, sample.known.filter(known => @order.moves(known.row)))
+}
+
+// Someone who reads the new file by the same rules finds each record's comments with it.
+fn expect_beside(file: [u8], origin: Name?, wanted: [Known]) {
+  entries = reader.read(file, origin)
+  (found, _) = blocks.group(entries)
+  var about = Map<Text, Text>()
+  for block in found {
+    for entry in block.own {
+      for comment in entry.line.comments { about[comment.utf8_lossy()] = in_full(block.record) }
+    }
+  }
+
+  for known in wanted {
+    for comment in known.comments { expect about.get(comment) == known.printed }
   }
 }
 

@@ -46,16 +46,32 @@ pub type Value =
 pub type Style = inherited | relative | absolute | capitals
 pub type Seconds = Int where 0 <= it <= 3
 
+pub type Count = Int where 0 <= it <= 2
+
+// A record's comments. Those inside need its parentheses.
+pub data Comments {
+  above: Count = 0,
+  is_above_indented: Bool = false,  // This is ignored where it would continue another comment.
+  has_inside: Bool = false,
+  beside: Count = 0,  // The second is on the next line, and is indented to continue the first.
+  below: Count = 0,   // A blank line follows these.
+}
+
 pub data Row {
   owner: Host,
   value: Value,
   ttl: Seconds? = none,
   style: Style = :relative,
   is_wrapped: Bool = false,
-  has_comments: Bool = false,
+  comments: Comments = Comments {},
 }
 
-pub type Step = row(Row) | origin(Host) | default_ttl(Seconds) | loose_comment
+pub type Step =
+  | row(Row)
+  | origin(Host, has_comments: Bool)
+  | default_ttl(Seconds, has_comments: Bool)
+  | loose_comment
+  | blank_line
 
 // How the whole file is written.
 pub data Format {
@@ -65,15 +81,17 @@ pub data Format {
   is_last_line_open: Bool = false,
 }
 
-// A record as it's printed in full, with the comments above and beside it.
-pub data Known { row: Row, ttl: Int, printed: Text, comments: List<Text> }
+// A record as it's printed in full, with its own comments and the loose ones that lead up to it.
+pub data Known { row: Row, ttl: Int, printed: Text, comments: List<Text>, loose: List<Text> }
 
 // A zone for org. `known` is its records, apart from the SOA record that comes first.
 pub data Sample {
   text: Text,
   soa_ttl: Int,
   known: List<Known> = [],
-  loose_comments: List<Text> = [],
+  loose: List<Text> = [],  // The loose comments since the last record.
+  comment_count: Int = 0,
+  can_continue_comment: Bool = false,
   origin: Host = :apex,
   owner: Host = :apex,
   default_ttl: Int? = none,
@@ -113,55 +131,83 @@ fn Sample.spell_value(self, value: Value, style: Style) -> Text {
   }
 }
 
+// Ends the line with a comment that's like no other, and returns it.
+fn Sample.add_comment(edit self) -> Text {
+  @comment_count += 1
+  comment = "; \"note ({@comment_count} of proj."
+  @text.add("{comment}\n")
+  comment
+}
+
 fn Sample.add_row(edit self, row: Row) {
+  var comments = List<Text>()
+  for _ in 0..row.comments.above {
+    if row.comments.is_above_indented and not @can_continue_comment { @text.add("  ") }
+    comments.push(@add_comment())
+  }
+
   inherits_owner = row.style is :inherited and row.owner == @owner
   owner = if inherits_owner { "" } else { @spell(row.owner, row.style) }
   stated_ttl = if row.ttl is some(seconds) { "{seconds}s" } else { "" }
   value = @spell_value(row.value, row.style)
-  rest = if row.is_wrapped {
-    "(\nIN {stated_ttl}\n{value.replace(" ", "\n")})"
-  } else {
-    "{stated_ttl} {value}"
-  }
-
-  comments: List<Text> = if row.has_comments {
-    ["; above {@known.size}.", "; beside {@known.size}."]
-  } else {
-    []
-  }
-
-  @text.add(
-    if comments is [above, beside] {
-      "{above}\n{owner} {rest}{beside}\n"
-    } else {
-      "{owner} {rest}\n"
+  if row.is_wrapped {
+    @text.add("{owner} (")
+    for word in ["", "IN {stated_ttl}"] + value.words().map(word => "{word}") {
+      @text.add(word)
+      if row.comments.has_inside { comments.push(@add_comment()) } else { @text.add("\n") }
     }
-  )
+
+    @text.add(")")
+  } else {
+    @text.add("{owner} {stated_ttl} {value}")
+  }
+
+  if row.comments.beside == 0 { @text.add("\n") }
+  for _ in 0..row.comments.beside {
+    @text.add("\t")
+    comments.push(@add_comment())
+  }
+
+  @can_continue_comment = comments.size > row.comments.above and row.comments.below == 0
+  for _ in 0..row.comments.below { comments.push(@add_comment()) }
+  if row.comments.below > 0 { @text.add("\n") }
 
   ttl = row.ttl else @default_ttl else @last_ttl
   printed = "{row.owner.full} {ttl} IN {@spell_value(row.value, :absolute)}"
-  @known.push(Known { row, ttl, printed, comments })
+  loose = replace(edit @loose, [])
+  @known.push(Known { row, ttl, printed, comments, loose })
   @owner = row.owner
   @last_ttl = ttl
 }
 
 fn Sample.add(edit self, step: Step) {
+  if step is not :row(_) { @can_continue_comment = false }
   match step {
     :row(row) => @add_row(row)
-    :origin(host) => {
-      @add_loose_line("$ORIGIN {@spell(host, :relative)}")
+    :origin(host, has_comments) => {
+      @add_directive("$ORIGIN {@spell(host, :relative)}", has_comments)
       @origin = host
     }
-    :default_ttl(seconds) => {
-      @add_loose_line("$TTL {seconds}")
+    :default_ttl(seconds, has_comments) => {
+      @add_directive("$TTL {seconds}", has_comments)
       @default_ttl = seconds
     }
-    :loose_comment => @add_loose_line("\n")
+    :loose_comment => {
+      @text.add("\n")
+      @add_loose_comment()
+      @text.add("\n")
+    }
+    :blank_line => @text.add("\n")
   }
 }
 
-fn Sample.add_loose_line(edit self, start: Str) {
-  comment = "; loose {@loose_comments.size}."
-  @text.add("{start}{comment}\n\n")
-  @loose_comments.push(comment)
+fn Sample.add_directive(edit self, directive: Str, has_comments: Bool) {
+  if has_comments { @add_loose_comment() }
+  @text.add(directive)
+  if has_comments { @add_loose_comment() } else { @text.add("\n") }
+}
+
+fn Sample.add_loose_comment(edit self) {
+  comment = @add_comment()
+  @loose.push(comment)
 }

@@ -34,6 +34,27 @@ test "the comments of a name server's address are in both files" {
   expect files.parent.text.contains(glue) and files.child.text.contains(glue)
 }
 
+test "a comment below a record doesn't become the heading of the next that moves" {
+  files = split_org("@ 60 SOA ns admin 1 2 3 4 5\nproj TXT a\n; a\n\nwww TXT b\nc.proj TXT c\n")
+  expect files.child.text.ends_with("TXT a\n; a\n\nc      TXT c\n")
+}
+
+test "an indented comment above a record doesn't come to continue another's" {
+  files = split_org("""
+    @ 60 SOA ns admin 1 2 3 4 5
+    a.proj TXT a ; a
+    b TXT b
+      ; c
+    c.proj TXT c
+    d TXT d ; d
+    e.proj TXT e
+      ; f
+    f TXT f
+    """)
+  expect files.child.text.contains("; a\n\n  ; c\n")
+  expect files.parent.text.contains("; d\n\n  ; f\n")
+}
+
 test "Windows line endings and bytes that aren't UTF-8 are kept" {
   latin: List<u8> = ['"', 0xE9, '"', ';', 0xFF, '\r', '\n']
   files = split_org(concat(["@ 60 SOA ns admin 1 2 3 4 5\r\nproj TXT ", latin]))
