@@ -17,11 +17,20 @@ pub fn Block.begins_with_indented_comment(self) -> Bool {
   @own[0].line.is_comment() and @own[0].line.is_indented()
 }
 
+pub spec fn lines_of(blocks: [Block]) -> [Entry] {
+  blocks.flat_map(block => block.lead_in + block.own)
+}
+
 // Returns a block for each record, and the lines that come after the last.
 pub fn group(entries: [Entry]) -> (List<Block>, [Entry]) {
+  // Every line is there once, and in order.
+  claim identical(lines_of(result.0) + result.1, entries)
+
   var blocks = List<Block>()
   var done: Size = 0
   for at, entry in entries {
+    invariant done <= entries.size and identical(lines_of(blocks), entries[..done])
+
     :record(record, _) = entry.meaning else continue
     start = at - comments_above(entries[done..at])
     end = at + 1 + comments_below(entry.line, entries[at + 1..])

@@ -1,5 +1,6 @@
 // Lays out the two files, keeping the original's order, spacing and comments.
 import ./blocks { Block, group }
+import ./comments { delegation_note }
 import ./delegation { Delegation }
 import ./division { Boundary }
 import ./names { Name }
@@ -35,7 +36,7 @@ pub fn parent_file(
 }
 
 fn add_delegation(edit writer: Writer, new: Delegation) {
-  writer.add_comment("; {new.subdomain} is delegated to its own name servers")
+  writer.add_comment(delegation_note(new.subdomain))
   for record in new.pointers + new.addresses { writer.add_record(record) }
 }
 

@@ -12,6 +12,9 @@ pub type Meaning =
   | default_ttl(Ttl)
   | nothing  // The line is blank, or only a comment.
 
+// A comment, from its semicolon to the end of its line.
+pub type Comment = List<u8>
+
 pub data Entry { line: Line, meaning: Meaning }
 
 // What a line inherits from those above it.
@@ -57,6 +60,16 @@ pub fn read(file: [u8], origin: Name?) -> List<Entry> {
 
 pub fn records_in(entries: [Entry]) -> List<Record> {
   entries.filter_map(entry => if entry.meaning is :record(record, _) { record } else { none })
+}
+
+pub fn comments_in(entries: [Entry]) -> List<Comment> {
+  claim result == comments_of(entries)
+
+  entries.flat_map(entry => entry.line.comments.map(comment => copy comment))
+}
+
+pub spec fn comments_of(entries: [Entry]) -> [Comment] {
+  entries.flat_map(entry => entry.line.comments.map(comment => copy comment))
 }
 
 fn read_line(line: Line, context: Context) -> Meaning {

@@ -1,13 +1,19 @@
 // A whole split, from the lines of one file to the bytes of two.
+import ./comments { loses_none }
 import ./delegation { Request }
 import ./division { has_glue }
 import ./layout
 import ./names { Name }
-import ./reader { Entry }
+import ./reader { Comment, Entry }
 import ./records { Record, belongs_to }
 
-// A new file, and the records that were read back from its text. Only `read_back` makes one.
-pub type ZoneFile { pub readonly text: List<u8>, pub readonly records: List<Record> }
+// A new file, and the records and comments that were read back from its text. Only `read_back`
+// makes one.
+pub type ZoneFile {
+  pub readonly text: List<u8>,
+  pub readonly records: List<Record>,
+  pub readonly comments: List<Comment>,
+}
 
 pub data Files { parent: ZoneFile, child: ZoneFile }
 
@@ -25,6 +31,10 @@ pub fn split(entries: [Entry], origin: Name?, request: Request) -> Files {
 
   claim if succeeds { has_glue(result.parent.records, request.subdomain) }
 
+  claim if succeeds {
+    loses_none(reader.comments_of(entries), result.parent.comments, result.child.comments)
+  }
+
   records = reader.records_in(entries)
   new = delegation.plan(records, request)
   halves = division.divide(records, new)
@@ -36,11 +46,17 @@ pub fn split(entries: [Entry], origin: Name?, request: Request) -> Files {
     panic("a new file doesn't read back as the records that it should hold")
   }
 
+  shares = comments.divide(entries, halves.boundary)
+  if parent.comments != shares.parent or child.comments != shares.child {
+    panic("a new file doesn't read back with the comments that it should hold")
+  }
+
   Files { parent, child }
 }
 
 fn read_back(take text: List<u8>, origin: Name?) -> ZoneFile {
   entries = reader.read(text, origin) catch _ { panic("a new file isn't a valid zone file") }
   records = reader.records_in(entries)
-  ZoneFile { text, records }
+  found = reader.comments_in(entries)
+  ZoneFile { text, records, comments: found }
 }

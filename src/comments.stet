@@ -1,0 +1,45 @@
+// Decides which comments go in which file, so that the layout can be checked against it.
+import ./blocks { group, lines_of }
+import ./division { Boundary }
+import ./names { Name }
+import ./reader { Comment, Entry, comments_in, comments_of }
+
+// Each file's comments, in order.
+pub data Shares { parent: List<Comment>, child: List<Comment> }
+
+// The one comment that a split adds. It stands above the parent's new pointers.
+pub fn delegation_note(subdomain: Name) -> Comment {
+  "; {subdomain} is delegated to its own name servers".into_bytes()
+}
+
+pub fn divide(entries: [Entry], boundary: Boundary) -> Shares {
+  claim loses_none(comments_of(entries), result.parent, result.child)
+
+  (blocks, tail) = group(entries)
+  first_moved = blocks.find_where(block => boundary.is_in_child(block.record))
+  var parent = List<Comment>(), child = List<Comment>()
+  for at, block in blocks {
+    invariant loses_none(comments_of(lines_of(blocks[..at])), parent, child)
+
+    prove lines_of(blocks[..at + 1]) == lines_of(blocks[..at]) + block.lead_in + block.own
+    prove comments_of(lines_of(blocks[..at + 1]))
+      == comments_of(lines_of(blocks[..at])) + comments_of(block.lead_in) + comments_of(block.own)
+
+    loose = comments_in(block.lead_in)
+    own = comments_in(block.own)
+    parent.extend(loose)
+    if at == first_moved { parent.push(delegation_note(boundary.subdomain)) }
+    if boundary.is_in_parent(block.record) { parent.extend(own) }
+    if boundary.is_in_child(block.record) { child.extend(loose + own) }
+  }
+
+  prove comments_of(entries) == comments_of(lines_of(blocks)) + comments_of(tail)
+  Shares { parent: parent + comments_in(tail), child }
+}
+
+// Between them, the new files have each comment at least as often as the original does.
+pub spec fn loses_none(original: [Comment], parent: [Comment], child: [Comment]) -> Bool {
+  every comment: Comment {
+    original.count_of(comment) <= parent.count_of(comment) + child.count_of(comment)
+  }
+}
