@@ -3,6 +3,7 @@ import addr { Addr }
 import ./lifetimes { Ttl }
 import ./names { Name }
 import ./records { Record, address_kind }
+import ./rules
 
 // A new name server, with any addresses that were given for it.
 pub data Server { name: Name, addresses: List<Addr> = [] }
@@ -36,6 +37,20 @@ pub fn plan(zone: [Record], request: Request) -> Delegation {
     }
   }
 
+  // Each new record is there once, and there are no others.
+  claim if succeeds { rules.is_new_soa(result.soa, zone, request) }
+  claim if succeeds {
+    every record: Record {
+      result.pointers.count_of(record) == Int(rules.is_new_pointer(record, zone, request))
+    }
+  }
+
+  claim if succeeds {
+    every record: Record {
+      result.addresses.count_of(record) == Int(rules.is_new_address(record, zone, request))
+    }
+  }
+
   subdomain = request.subdomain
   soa = find_soa(zone)
   check_subdomain(zone, soa.owner, subdomain)
@@ -49,7 +64,7 @@ pub fn plan(zone: [Record], request: Request) -> Delegation {
     pointers: request.servers.map(server => {
       Record { owner: subdomain, ttl, kind: "NS", fields: [:name(server.name)] }
     }),
-    addresses: request.servers.flat_map(server => new_addresses(zone, server, ttl)),
+    addresses: all_new_addresses(zone, request.servers, ttl),
   }
 }
 
@@ -122,11 +137,51 @@ fn child_soa(parents: Record, request: Request) -> Record {
   soa
 }
 
+fn all_new_addresses(zone: [Record], servers: [Server], ttl: Ttl) -> List<Record> {
+  proved require servers.all_distinct(server => server.name)
+  claim if succeeds {
+    every record: Record {
+      result.count_of(record)
+        == Int(record.ttl == ttl and any server in servers { rules.supplies(server, record, zone) })
+    }
+  }
+
+  var added = List<Record>()
+  for at, next in servers {
+    invariant every record: Record {
+      added.count_of(record) == Int(
+        record.ttl == ttl and any server in servers[..at] { rules.supplies(server, record, zone) }
+      )
+    }
+
+    added.append(new_addresses(zone, next, ttl))
+  }
+
+  added
+}
+
 // Records for the given addresses that the zone lacks. It may lack a whole family, but another
 // address beside those that it has would change the answer for a name that's in use.
 fn new_addresses(zone: [Record], server: Server, ttl: Ttl) -> List<Record> {
+  claim if succeeds {
+    every record: Record {
+      result.count_of(record) == Int(record.ttl == ttl and rules.supplies(server, record, zone))
+    }
+  }
+
   var added = List<Record>()
-  for address in server.addresses {
+  for at, address in server.addresses {
+    invariant every record: Record {
+      added.count_of(record) == Int(
+        record.ttl == ttl
+          and record.owner == server.name
+          and (any given in server.addresses[..at] { rules.holds_address(record, given) })
+          and every other in zone {
+            not (other.owner == record.owner and other.kind == record.kind)
+          }
+      )
+    }
+
     wanted = Record {
       owner: server.name,
       ttl,
