@@ -38,7 +38,12 @@ pub fn plan(zone: [Record], request: Request) -> Delegation {
   }
 
   // Each new record is there once, and there are no others.
-  claim if succeeds { rules.is_new_soa(result.soa, zone, request) }
+  claim if succeeds {
+    every record: Record {
+      (record == result.soa) == rules.is_new_soa(record, zone, request)
+    }
+  }
+
   claim if succeeds {
     every record: Record {
       result.pointers.count_of(record) == Int(rules.is_new_pointer(record, zone, request))
@@ -50,6 +55,8 @@ pub fn plan(zone: [Record], request: Request) -> Delegation {
       result.addresses.count_of(record) == Int(rules.is_new_address(record, zone, request))
     }
   }
+
+  claim if succeeds { not zone.has(result.soa) }
 
   subdomain = request.subdomain
   soa = find_soa(zone)

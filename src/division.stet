@@ -30,6 +30,19 @@ pub spec fn has_glue(parent: [Record], subdomain: Name) -> Bool {
   }
 }
 
+// The new parent has an NS record that names this server.
+pub spec fn points_to(server: Name, zone: [Record], new: Delegation) -> Bool {
+  (any pointer in new.pointers + new.addresses { pointer.name_server() == server })
+    or any pointer in zone {
+      pointer.name_server() == server and not belongs_to(pointer, new.subdomain)
+    }
+}
+
+pub spec fn stays(record: Record, zone: [Record], new: Delegation) -> Bool {
+  not belongs_to(record, new.subdomain)
+    or (is_address_of(record, record.owner) and points_to(record.owner, zone, new))
+}
+
 pub fn divide(zone: [Record], new: Delegation) -> Division {
   spec subdomain = new.subdomain
 
@@ -72,6 +85,26 @@ pub fn divide(zone: [Record], new: Delegation) -> Division {
     }
   }
 
+  // No record is repeated or merged with its repeats.
+  claim if succeeds {
+    every record: Record {
+      result.child.count_of(record)
+        == Int(record == new.soa)
+          + new.pointers.count_of(record)
+          + new.addresses.count_of(record)
+          + if belongs_to(record, subdomain) { zone.count_of(record) } else { 0 }
+    }
+  }
+
+  claim if succeeds {
+    every record: Record {
+      result.parent.count_of(record)
+        == new.pointers.count_of(record)
+          + new.addresses.count_of(record)
+          + if stays(record, zone, new) { zone.count_of(record) } else { 0 }
+    }
+  }
+
   // It's only refused for a name that really has no address.
   claim if fails NoAddress { server } {
     every record in zone + new.addresses { not is_address_of(record, server) }
@@ -85,6 +118,18 @@ pub fn divide(zone: [Record], new: Delegation) -> Division {
   prove every pointer in parent { boundary.covers(pointer) }
   prove every server in boundary.servers {
     any pointer in parent { pointer.name_server() == server }
+  }
+
+  prove every server: Name {
+    boundary.servers.has(server) == (server.is_within(subdomain) and points_to(server, zone, new))
+  }
+
+  prove every record: Record { boundary.is_in_parent(record) == stays(record, zone, new) }
+  prove every record in parent {
+    added.has(record)
+      or (zone.has(record)
+        and (not belongs_to(record, subdomain)
+          or (is_address_of(record, record.owner) and boundary.servers.has(record.owner))))
   }
 
   if server_without_address(parent, boundary.servers) is some(server) { fail NoAddress { server } }
@@ -102,6 +147,8 @@ spec fn Boundary.covers(self, pointer: Record) -> Bool {
 }
 
 fn find_boundary(zone: [Record], added: [Record], subdomain: Name) -> Boundary {
+  claim result.subdomain == subdomain
+    and every server in result.servers { server.is_within(subdomain) }
   claim every pointer in added { result.covers(pointer) }
   claim every pointer in zone { pointer.moves_with(subdomain) or result.covers(pointer) }
   claim every server in result.servers {
@@ -120,6 +167,12 @@ fn parent_records(zone: [Record], added: [Record], boundary: Boundary) -> List<R
   claim every record: Record {
     result.has(record)
       == (added.has(record) or (zone.has(record) and boundary.is_in_parent(record)))
+  }
+
+  claim every record: Record {
+    result.count_of(record)
+      == added.count_of(record)
+        + if boundary.is_in_parent(record) { zone.count_of(record) } else { 0 }
   }
 
   first = zone.find_where(record => boundary.is_in_child(record)) else zone.size

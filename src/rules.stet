@@ -1,8 +1,39 @@
-// What a split may add, in terms that only claims use. Keep these apart from the code that they
+// What a split has to do, in terms that only claims use. Keep these apart from the code that they
 // judge.
 import addr { Addr }
 import ./delegation { Request, Server }
-import ./records { Record }
+import ./division { is_address_of }
+import ./names { Name }
+import ./records { Record, belongs_to }
+
+// How many times the child has this record. For most that could be written, it's never.
+pub spec fn times_in_child(record: Record, zone: [Record], request: Request) -> Int {
+  if zone.has(record) {
+    if belongs_to(record, request.subdomain) { zone.count_of(record) } else { 0 }
+  } else {
+    Int(is_new_soa(record, zone, request) or is_added_to_both(record, zone, request))
+  }
+}
+
+pub spec fn times_in_parent(record: Record, zone: [Record], request: Request) -> Int {
+  if zone.has(record) {
+    is_glue = is_address_of(record, record.owner) and is_pointed_to(record.owner, zone, request)
+    if is_glue or not belongs_to(record, request.subdomain) { zone.count_of(record) } else { 0 }
+  } else {
+    Int(is_added_to_both(record, zone, request))
+  }
+}
+
+// It's a new name server, or one that's named by an NS record which stays in the parent.
+pub spec fn is_pointed_to(name: Name, zone: [Record], request: Request) -> Bool {
+  (any server in request.servers { server.name == name }) or any pointer in zone {
+    pointer.name_server() == name and not belongs_to(pointer, request.subdomain)
+  }
+}
+
+pub spec fn is_added_to_both(record: Record, zone: [Record], request: Request) -> Bool {
+  is_new_pointer(record, zone, request) or is_new_address(record, zone, request)
+}
 
 // The lifetime that was asked for, or else that of the zone's first NS record, or else of its SOA.
 pub spec fn has_new_ttl(record: Record, zone: [Record], request: Request) -> Bool {

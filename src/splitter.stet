@@ -6,6 +6,7 @@ import ./layout
 import ./names { Name }
 import ./reader { Comment, Entry }
 import ./records { Record, belongs_to }
+import ./rules
 
 // A new file, and the records and comments that were read back from its text. Only `read_back`
 // makes one.
@@ -29,6 +30,21 @@ pub fn split(entries: [Entry], origin: Name?, request: Request) -> Files {
     }
   }
 
+  // Each file has exactly the records that it should, exactly as often as it should.
+  claim if succeeds {
+    every record: Record {
+      result.child.records.count_of(record)
+        == rules.times_in_child(record, reader.records_in(entries), request)
+    }
+  }
+
+  claim if succeeds {
+    every record: Record {
+      result.parent.records.count_of(record)
+        == rules.times_in_parent(record, reader.records_in(entries), request)
+    }
+  }
+
   claim if succeeds { has_glue(result.parent.records, request.subdomain) }
 
   claim if succeeds {
@@ -38,6 +54,26 @@ pub fn split(entries: [Entry], origin: Name?, request: Request) -> Files {
   records = reader.records_in(entries)
   new = delegation.plan(records, request)
   halves = division.divide(records, new)
+  prove every record: Record {
+    new.pointers.count_of(record) + new.addresses.count_of(record)
+      == Int(rules.is_added_to_both(record, records, request))
+  }
+
+  prove every record in records { not rules.is_added_to_both(record, records, request) }
+  prove not rules.is_added_to_both(new.soa, records, request)
+  prove every record: Record {
+    halves.child.count_of(record) == rules.times_in_child(record, records, request)
+  }
+
+  prove every record in new.addresses { record.name_server() is none }
+  prove every name: Name {
+    division.points_to(name, records, new) == rules.is_pointed_to(name, records, request)
+  }
+
+  prove every record: Record {
+    halves.parent.count_of(record) == rules.times_in_parent(record, records, request)
+  }
+
   parent = read_back(layout.parent_file(entries, origin, new, halves.boundary), origin)
   child = read_back(layout.child_file(entries, new, halves.boundary), none)
 
