@@ -22,6 +22,7 @@ pub data Delegation {
 }
 
 pub fn plan(zone: [Record], request: Request) -> Delegation {
+  claim succeeds == rules.can_delegate(zone, request)
   claim if succeeds { result.subdomain == request.subdomain }
 
   // The pointers name exactly the servers that were asked for, and the zone has no others.
@@ -58,6 +59,11 @@ pub fn plan(zone: [Record], request: Request) -> Delegation {
 
   claim if succeeds { not zone.has(result.soa) }
 
+  // No address that was given is dropped.
+  claim if succeeds {
+    every server in request.servers { rules.has_addresses_of(server, zone + result.addresses) }
+  }
+
   subdomain = request.subdomain
   soa = find_soa(zone)
   check_subdomain(zone, soa.owner, subdomain)
@@ -90,6 +96,8 @@ fn find_soa(zone: [Record]) -> Record {
 }
 
 fn check_subdomain(zone: [Record], apex: Name, subdomain: Name) {
+  claim succeeds == rules.can_give(zone, apex, subdomain)
+
   if not subdomain.is_below(apex) {
     fail refusal("{subdomain} isn't the full name of a subdomain of {apex}")
   }
@@ -118,6 +126,10 @@ fn check_subdomain(zone: [Record], apex: Name, subdomain: Name) {
 }
 
 fn check_server(zone: [Record], request: Request, server: Server) {
+  claim succeeds
+    == (request.servers.count(other => other.name == server.name) <= 1
+      and rules.can_serve(server, zone, request.subdomain))
+
   name = server.name
   if request.servers.count(other => other.name == name) > 1 {
     fail refusal("the name server {name} is given twice (commas separate several addresses)")
@@ -146,6 +158,11 @@ fn child_soa(parents: Record, request: Request) -> Record {
 
 fn all_new_addresses(zone: [Record], servers: [Server], ttl: Ttl) -> List<Record> {
   proved require servers.all_distinct(server => server.name)
+  claim succeeds == every server in servers { rules.agrees_with(server, zone) }
+  claim if succeeds {
+    every server in servers { rules.has_addresses_of(server, zone + result) }
+  }
+
   claim if succeeds {
     every record: Record {
       result.count_of(record)
@@ -155,6 +172,7 @@ fn all_new_addresses(zone: [Record], servers: [Server], ttl: Ttl) -> List<Record
 
   var added = List<Record>()
   for at, next in servers {
+    invariant every server in servers[..at] { rules.has_addresses_of(server, zone + added) }
     invariant every record: Record {
       added.count_of(record) == Int(
         record.ttl == ttl and any server in servers[..at] { rules.supplies(server, record, zone) }
@@ -170,6 +188,8 @@ fn all_new_addresses(zone: [Record], servers: [Server], ttl: Ttl) -> List<Record
 // Records for the given addresses that the zone lacks. It may lack a whole family, but another
 // address beside those that it has would change the answer for a name that's in use.
 fn new_addresses(zone: [Record], server: Server, ttl: Ttl) -> List<Record> {
+  claim succeeds == rules.agrees_with(server, zone)
+  claim if succeeds { rules.has_addresses_of(server, zone + result) }
   claim if succeeds {
     every record: Record {
       result.count_of(record) == Int(record.ttl == ttl and rules.supplies(server, record, zone))
@@ -178,6 +198,12 @@ fn new_addresses(zone: [Record], server: Server, ttl: Ttl) -> List<Record> {
 
   var added = List<Record>()
   for at, address in server.addresses {
+    invariant every given in server.addresses[..at] {
+      any record in zone + added {
+        record.owner == server.name and rules.holds_address(record, given)
+      }
+    }
+
     invariant every record: Record {
       added.count_of(record) == Int(
         record.ttl == ttl

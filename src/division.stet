@@ -105,7 +105,19 @@ pub fn divide(zone: [Record], new: Delegation) -> Division {
     }
   }
 
-  // It's only refused for a name that really has no address.
+  // It's refused exactly when a name needs an address and has none.
+  claim if succeeds {
+    every server: Name {
+      if server.is_within(subdomain) and points_to(server, zone, new) {
+        any record in zone + new.pointers + new.addresses { is_address_of(record, server) }
+      }
+    }
+  }
+
+  claim if fails NoAddress { server } {
+    server.is_within(subdomain) and points_to(server, zone, new)
+  }
+
   claim if fails NoAddress { server } {
     every record in zone + new.addresses { not is_address_of(record, server) }
   }
@@ -134,6 +146,7 @@ pub fn divide(zone: [Record], new: Delegation) -> Division {
 
   if server_without_address(parent, boundary.servers) is some(server) { fail NoAddress { server } }
 
+  prove every record in parent { (zone + new.pointers + new.addresses).has(record) }
   child = [new.soa] + added + zone.filter(record => boundary.is_in_child(record))
   Division { parent, child, boundary }
 }

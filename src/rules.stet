@@ -6,6 +6,64 @@ import ./division { is_address_of }
 import ./names { Name }
 import ./records { Record, belongs_to }
 
+// The zone has one SOA record, the subdomain is its to give, and the new servers could serve it.
+pub spec fn can_delegate(zone: [Record], request: Request) -> Bool {
+  at = zone.find_where(each => each.kind == "SOA") else return false
+  (every record in zone { record.kind != "SOA" or record == zone[at] })
+    and can_give(zone, zone[at].owner, request.subdomain)
+    and request.servers.all_distinct(server => server.name)
+    and every server in request.servers {
+      can_serve(server, zone, request.subdomain) and agrees_with(server, zone)
+    }
+}
+
+pub spec fn can_give(zone: [Record], apex: Name, subdomain: Name) -> Bool {
+  is_under(subdomain, apex)
+    and (any record in zone { belongs_to(record, subdomain) })
+    and every record in zone { not is_in_the_way(record, apex, subdomain) }
+}
+
+pub spec fn is_in_the_way(record: Record, apex: Name, subdomain: Name) -> Bool {
+  (record.kind == "NS" and is_under(record.owner, apex) and subdomain.is_within(record.owner))
+    or (record.kind == "DNAME"
+      and record.owner.is_within(apex)
+      and is_under(subdomain, record.owner))
+    or (record.kind == "CNAME" and record.owner == subdomain)
+}
+
+// The server isn't an alias, and is only given addresses if it's inside the subdomain.
+pub spec fn can_serve(server: Server, zone: [Record], subdomain: Name) -> Bool {
+  (server.addresses.size == 0 or server.name.is_within(subdomain)) and every record in zone {
+    not (record.kind == "CNAME" and record.owner == server.name)
+      and not (record.kind == "DNAME" and is_under(server.name, record.owner))
+  }
+}
+
+// Each address that's given is in the zone already, or is of a family that it lacks for the server.
+pub spec fn agrees_with(server: Server, zone: [Record]) -> Bool {
+  every address in server.addresses { fits(server.name, address, zone) }
+}
+
+pub spec fn fits(name: Name, address: Addr, zone: [Record]) -> Bool {
+  (any record in zone { record.owner == name and holds_address(record, address) })
+    or every record in zone { not (record.owner == name and is_of_family(record, address)) }
+}
+
+// Each name server inside the subdomain that the parent will point to has an address, or is given
+// one.
+pub spec fn can_reach_servers(zone: [Record], request: Request) -> Bool {
+  every name: Name {
+    if name.is_within(request.subdomain) and is_pointed_to(name, zone, request) {
+      (any record in zone { is_address_of(record, name) })
+        or any server in request.servers { server.name == name and server.addresses.size > 0 }
+    }
+  }
+}
+
+spec fn is_under(name: Name, ancestor: Name) -> Bool {
+  name.is_within(ancestor) and name != ancestor
+}
+
 // How many times the child has this record. For most that could be written, it's never.
 pub spec fn times_in_child(record: Record, zone: [Record], request: Request) -> Int {
   if zone.has(record) {
@@ -74,7 +132,18 @@ pub spec fn supplies(server: Server, record: Record, zone: [Record]) -> Bool {
     }
 }
 
+pub spec fn has_addresses_of(server: Server, records: [Record]) -> Bool {
+  every address in server.addresses {
+    any record in records {
+      record.owner == server.name and holds_address(record, address)
+    }
+  }
+}
+
 pub spec fn holds_address(record: Record, address: Addr) -> Bool {
-  record.fields == [:address(address)]
-    and if address is :v4(_) { record.kind == "A" } else { record.kind == "AAAA" }
+  is_of_family(record, address) and record.fields == [:address(address)]
+}
+
+spec fn is_of_family(record: Record, address: Addr) -> Bool {
+  if address is :v4(_) { record.kind == "A" } else { record.kind == "AAAA" }
 }

@@ -20,6 +20,11 @@ pub data Files { parent: ZoneFile, child: ZoneFile }
 
 // `origin` applies until the first $ORIGIN, in the original and in the new parent.
 pub fn split(entries: [Entry], origin: Name?, request: Request) -> Files {
+  // A split is refused exactly when it couldn't work.
+  claim succeeds
+    == (rules.can_delegate(reader.records_in(entries), request)
+      and rules.can_reach_servers(reader.records_in(entries), request))
+
   claim if succeeds {
     every record in reader.records_in(entries) {
       if belongs_to(record, request.subdomain) {
@@ -53,6 +58,19 @@ pub fn split(entries: [Entry], origin: Name?, request: Request) -> Files {
 
   records = reader.records_in(entries)
   new = delegation.plan(records, request)
+  prove every server in request.servers {
+    if server.addresses.size > 0 {
+      any record in records + new.addresses {
+        record.owner == server.name and rules.holds_address(record, server.addresses[0])
+      }
+    }
+  }
+
+  prove every record in new.addresses { record.name_server() is none }
+  prove every name: Name {
+    division.points_to(name, records, new) == rules.is_pointed_to(name, records, request)
+  }
+
   halves = division.divide(records, new)
   prove every record: Record {
     new.pointers.count_of(record) + new.addresses.count_of(record)
@@ -65,14 +83,17 @@ pub fn split(entries: [Entry], origin: Name?, request: Request) -> Files {
     halves.child.count_of(record) == rules.times_in_child(record, records, request)
   }
 
-  prove every record in new.addresses { record.name_server() is none }
-  prove every name: Name {
-    division.points_to(name, records, new) == rules.is_pointed_to(name, records, request)
-  }
-
   prove every record: Record {
     halves.parent.count_of(record) == rules.times_in_parent(record, records, request)
   }
+
+  prove every record in new.pointers { record.kind == "NS" }
+
+  prove every record in new.addresses {
+    any server in request.servers { server.name == record.owner and server.addresses.size > 0 }
+  }
+
+  prove rules.can_reach_servers(records, request)
 
   parent = read_back(layout.parent_file(entries, origin, new, halves.boundary), origin)
   child = read_back(layout.child_file(entries, new, halves.boundary), none)
