@@ -16,6 +16,15 @@ import ./warnings
 // Nothing is ever overwritten or removed.
 claim never uses files except [files.read, io.save_new, io.sync, io.sync_parent]
 
+// Nothing is saved but the two texts that a split has read back and checked.
+claim never uses io.save_new except [outputs.save_both]
+
+claim before outputs.save_both(_, parent_text, _, child_text) {
+  any splitter.split(_, _, _) returned files {
+    parent_text == files.parent.text and child_text == files.child.text
+  }
+}
+
 // Moves a subdomain of a DNS zone into a zone file of its own.
 type Command =
   | split(zone: cli.File, subdomain: Text, Split)  // write a new parent and a new child zone

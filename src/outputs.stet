@@ -4,12 +4,25 @@ import io
 // The child goes first, so a parent that has lost records never exists without it. A file that
 // already has the right text counts as saved, which lets a second run finish an interrupted one.
 pub fn save_both(parent: Path, parent_text: [u8], child: Path, child_text: [u8]) {
+  claim before save(path, text) {
+    (identical(path, child) and text == child_text)
+      or (identical(path, parent) and text == parent_text and save(child, child_text) returned _)
+  }
+
+  claim if succeeds { save(parent, parent_text) returned _ }
+  claim never uses io.save_new except [save]
+
   _ = is_saved(parent, parent_text)  // If its name is taken, this fails before the child is saved.
   save(child, child_text)
   save(parent, parent_text)
 }
 
 fn save(path: Path, text: [u8]) {
+  claim before io.save_new(saved, bytes) { identical(saved, path) and bytes == text }
+  claim if succeeds {
+    io.save_new returned _ or (is_saved(path, text) returned true and io.sync(path) returned _)
+  }
+
   if is_saved(path, text) {
     io.sync(path)
     io.sync_parent(path)
