@@ -61,3 +61,72 @@ test "Windows line endings and bytes that aren't UTF-8 are kept" {
   expect files.child.text.ends_with(latin)
   expect not (files.parent.text + files.child.text).replace("\r\n", "").has('\n')
 }
+
+// Parts of lines that are valid but unusual. The model's zones are tidier than these.
+table OddName | text: Str {
+  apex        | "@"
+  root        | "."
+  proj        | "Proj"
+  full        | "proj.org."
+  wildcard    | "*.proj"
+  at_sign     | "@.proj"
+  dollar      | `\$TTL.proj`
+  generic     | `\#.proj`
+  number      | "300.proj"
+  class       | "in.proj"
+  separators  | `\;\ \(\".proj`
+  marked      | "\u{FEFF}.proj"
+  outside     | "www"
+}
+
+table Gap | text: Str {
+  space   | " "
+  tab     | "\t"
+  empty   | "()"
+  wrapped | "(;\n)"
+  windows | " (\r\n\r\n) "
+}
+
+table Ending | text: Str {
+  plain      | "\n"
+  windows    | "\r\n"
+  comment    | ";\n"
+  returns    | ";\r;\r\r\n"
+  indented   | "\n ;\n"
+  blank      | "\n \t\n"
+  grouped    | "\n (;\n)\n"
+  empty      | "\n ()\n"
+}
+
+type OddLine =
+  | record(owner: OddName?, has_ttl: Bool, Gap, target: OddName, Ending)
+  | origin(is_org: Bool, Ending)
+  | default_ttl(Ending)
+
+fn odd_text(lines: [OddLine]) -> Text {
+  lines
+    .map(line => match line {
+      :record(owner, has_ttl, gap, target, ending) => {
+        start = owner?.text else " "
+        ttl = if has_ttl { "7{gap.text}" } else { "" }
+        "{start}{gap.text}{ttl}RP{gap.text}{target.text}{gap.text}{target.text}{ending.text}"
+      }
+      :origin(is_org, ending) => "$ORIGIN {if is_org { "org." } else { "proj" }}{ending.text}"
+      :default_ttl(ending) => "$TTL 8{ending.text}"
+    })
+    .join("")
+}
+
+// Each relative $ORIGIN makes the names longer, so a long list could pass their limit.
+type OddLines = List<OddLine> where it.size <= 20
+
+// A split panics unless both files read back with their records and comments.
+test "odd lines get through, even above the SOA record" (
+  above: OddLines,
+  below: OddLines,
+  is_last_line_open: Bool,
+) {
+  var file = "first.proj 6 TXT a\n{odd_text(above)}org. SOA ns admin 1 2 3 4 5\n{odd_text(below)}"
+  if is_last_line_open { file = file.trim_end_chars("\n").trim_end_chars("\r") }
+  expect split_org(file) succeeds
+}

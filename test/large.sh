@@ -13,6 +13,8 @@ awk 'BEGIN {
 "$PROGRAM" split in proj.example.org --ns ns0.proj.example.org --parent parent --child child > out
 grep -qx 'child: 200002 records' out
 grep -qx 'parent: 200002 records' out
+test "$(grep -c '^; server ' parent)" -eq 100000
+test "$(grep -c '^; server ' child)" -eq 100000
 
 export LC_ALL=C
 "$PROGRAM" records in | sort > before
