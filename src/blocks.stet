@@ -29,6 +29,7 @@ pub fn group(entries: [Entry]) -> (List<Block>, [Entry]) {
   var blocks = List<Block>()
   var done: Size = 0
   for at, entry in entries {
+    // The blocks so far hold just the lines that are done.
     invariant done <= entries.size and identical(lines_of(blocks), entries[..done])
 
     :record(record, _) = entry.meaning else continue

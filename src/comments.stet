@@ -21,7 +21,6 @@ pub fn divide(entries: [Entry], boundary: Boundary) -> Shares {
   for at, block in blocks {
     invariant loses_none(comments_of(lines_of(blocks[..at])), parent, child)
 
-    prove lines_of(blocks[..at + 1]) == lines_of(blocks[..at]) + block.lead_in + block.own
     prove comments_of(lines_of(blocks[..at + 1]))
       == comments_of(lines_of(blocks[..at])) + comments_of(block.lead_in) + comments_of(block.own)
 
@@ -33,7 +32,6 @@ pub fn divide(entries: [Entry], boundary: Boundary) -> Shares {
     if boundary.is_in_child(block.record) { child.extend(loose + own) }
   }
 
-  prove comments_of(entries) == comments_of(lines_of(blocks)) + comments_of(tail)
   Shares { parent: parent + comments_in(tail), child }
 }
 

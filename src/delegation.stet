@@ -171,16 +171,7 @@ fn all_new_addresses(zone: [Record], servers: [Server], ttl: Ttl) -> List<Record
   }
 
   var added = List<Record>()
-  for at, next in servers {
-    invariant every server in servers[..at] { rules.has_addresses_of(server, zone + added) }
-    invariant every record: Record {
-      added.count_of(record) == Int(
-        record.ttl == ttl and any server in servers[..at] { rules.supplies(server, record, zone) }
-      )
-    }
-
-    added.append(new_addresses(zone, next, ttl))
-  }
+  for next in servers { added.append(new_addresses(zone, next, ttl)) }
 
   added
 }

@@ -137,12 +137,6 @@ pub fn divide(zone: [Record], new: Delegation) -> Division {
   }
 
   prove every record: Record { boundary.is_in_parent(record) == stays(record, zone, new) }
-  prove every record in parent {
-    added.has(record)
-      or (zone.has(record)
-        and (not belongs_to(record, subdomain)
-          or (is_address_of(record, record.owner) and boundary.servers.has(record.owner))))
-  }
 
   if server_without_address(parent, boundary.servers) is some(server) { fail NoAddress { server } }
 

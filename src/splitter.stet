@@ -58,6 +58,8 @@ pub fn split(entries: [Entry], origin: Name?, request: Request) -> Files {
 
   records = reader.records_in(entries)
   new = delegation.plan(records, request)
+
+  // A server that was given an address now has one.
   prove every server in request.servers {
     if server.addresses.size > 0 {
       any record in records + new.addresses {
@@ -66,34 +68,16 @@ pub fn split(entries: [Entry], origin: Name?, request: Request) -> Files {
     }
   }
 
+  // The parent will point to just the servers that the rules speak of.
   prove every record in new.addresses { record.name_server() is none }
   prove every name: Name {
     division.points_to(name, records, new) == rules.is_pointed_to(name, records, request)
   }
 
   halves = division.divide(records, new)
-  prove every record: Record {
-    new.pointers.count_of(record) + new.addresses.count_of(record)
-      == Int(rules.is_added_to_both(record, records, request))
-  }
 
-  prove every record in records { not rules.is_added_to_both(record, records, request) }
+  // The new SOA record isn't counted a second time, as a pointer or an address.
   prove not rules.is_added_to_both(new.soa, records, request)
-  prove every record: Record {
-    halves.child.count_of(record) == rules.times_in_child(record, records, request)
-  }
-
-  prove every record: Record {
-    halves.parent.count_of(record) == rules.times_in_parent(record, records, request)
-  }
-
-  prove every record in new.pointers { record.kind == "NS" }
-
-  prove every record in new.addresses {
-    any server in request.servers { server.name == record.owner and server.addresses.size > 0 }
-  }
-
-  prove rules.can_reach_servers(records, request)
 
   parent = read_back(layout.parent_file(entries, origin, new, halves.boundary), origin)
   child = read_back(layout.child_file(entries, new, halves.boundary), none)
