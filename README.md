@@ -28,20 +28,26 @@ The exit code is 1 if the zone or the split is refused, 2 for a bad argument or 
 
 ## What it refuses
 - A file that it can't fully resolve: one with `$INCLUDE` or `$GENERATE`, an unknown type, or a class other than IN.
-- A subdomain that has no records, is a CNAME, is already delegated, or is below a delegation or a DNAME.
-- A name server that's an alias, or is inside the subdomain and has no address.
+- A subdomain that has no records to move, is a CNAME, is already delegated, or is below a delegation or a DNAME.
+- A name server that's given twice, is an alias, or is inside the subdomain and has no address.
 
 ## How far to trust it
-**Proved,** of the records once they've been read:
+**Proved,** of the records and comments once they've been read. src/rules.stet has the exact terms.
 - Whether a name is inside the subdomain goes by whole labels.
-- Every record goes unchanged to the zone that it belongs to. The child gets no other original records, and of those that move, the parent keeps only addresses of the name servers that it points to.
-- There's a pointer for each new name server, and both zones get them all.
+- Every record goes unchanged to the zone that it belongs to, as many times as the original has it. The child gets no other original records, and of those that move, the parent keeps just the addresses of the name servers that it points to.
+- Both zones get one pointer for each new name server, and one record for each given address that the zone lacks, with the lifetime that NOTES.md gives. The child gets one SOA record, which is the parent's with a new owner and primary server. No other record is added.
 - Every name server inside the subdomain that the parent points to has an address in the parent.
+- A split is refused exactly when the subdomain or a name server breaks a rule above or in NOTES.md, or the zone lacks a single SOA record. That doesn't rule out a panic in the check below.
 
-The compiler also checks that the program has no call that overwrites or removes a file.
+It's also proved that only the two checked texts are saved, and the child first. The compiler checks that the program has no call that overwrites or removes a file.
 
-**Checked on every run:** before anything is saved, both new files are read back, and have to give exactly those records.
+**Checked on every run:** writing the two files' text isn't proved. So before anything is saved, both are read back, and have to give exactly those records, and exactly their shares of the comments, in order. The shares are proved to lose no comment. If the check fails, that's a bug: the program panics with exit code 101, and saves nothing.
 
-**Only tested:** the reading of zone files, which that check relies on too; the new SOA and address records; the other refusals and the warnings; where comments go; and saving, under crashes, disk failures and two runs at once. Reading and splitting are compared with a model on generated zones, but not with a real name server.
+**Only tested:**
+- Reading zone files, which that check relies on too, so it can't see a mistake there. Each known type has a sample that says where its names stand. The samples were written from memory of the RFCs.
+- That a valid zone passes the check. Generated zones and requests are compared with a model, but not with a real name server.
+- Which record a comment is about, and so which file gets it, and that it stays beside that record.
+- Reading the command line, the wording of refusals, and the warnings.
+- That each text goes to the path that was given for it, and saving under crashes, disk failures and two runs at once.
 
-It works in memory. A million records take about 5 seconds and 1.6 GB.
+It works in memory. A million records like those in test/large.sh take about 5 seconds and 2.3 GB.
