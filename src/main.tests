@@ -88,6 +88,22 @@ test "a split that's refused writes nothing" with scenarios {
   })
 }
 
+test "a name server that isn't a host name is refused" with scenarios {
+  mistake = each(
+    "a.example.net,b.example.net",
+    "192.0.2.53",
+    "2001:db8::53",
+    "ns.proj.example.org:192.0.2.53",
+    "ns.bücher.de",
+    "@",
+  )
+  with_tool(() => {
+    outcome = run_command("{split_proj} --ns '{mistake}'")
+    expect outcome.exit_code == 1 and outcome.stderr.contains("isn't a host name")
+    expect read_file("p") is none and read_file("c") is none
+  })
+}
+
 test "a zone with a mistake, or with nothing to move, is refused" with scenarios {
   (line, message) = each(
     ("proj A ::1", "in:3: ::1 isn't an address for an A record"),
