@@ -13,6 +13,9 @@ import ./splitter
 type Addresses = List<Address> where it.size <= 3
 type NewServer { host: Host, addresses: Addresses = [] }
 
+// A record's name may have a dot inside a label, but a server's may not.
+fn NewServer.has_host_name(self) -> Bool { @host is not :escaped_dot }
+
 // What the user asks for.
 type Order {
   is_two_levels_down: Bool = false,
@@ -83,6 +86,7 @@ fn Order.is_valid(self, rows: [Row]) -> Bool {
   rows.any(row => @moves(row))
     and not rows.any(row => @is_blocked_by(row))
     and @second?.host != @first.host
+    and @servers().all(each => each.has_host_name())
     and @servers().all(each => each.addresses.all(address => @may_give(each.host, address, rows)))
     and @unreachable(rows).is_empty()
 }
@@ -97,6 +101,8 @@ type Case { format: Format = Format {}, steps: List<Step>, order: Order }
 // to add is written like `spare`.
 fn Case.made_valid(self, spare: Row) -> Case {
   var order = @order
+  if not order.first.has_host_name() { order.first.host = :lookalike }
+  if order.second is some(second) and not second.has_host_name() { order.second = none }
   if order.second?.host == order.first.host { order.second = none }
   var steps = @steps.filter(step => not (step is :row(row) and order.is_blocked_by(row)))
   rows = rows_in(steps)
@@ -246,6 +252,7 @@ test "each record is handled as the model says, alone and beside one that moves"
   new = each(
     NewServer { host: :foreign },
     NewServer { host: :server },
+    NewServer { host: :escaped_dot },
     NewServer { host: :deep, addresses: [:first_v4] },
   )
   order = Order { is_two_levels_down: each(false, true), first: new }

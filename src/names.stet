@@ -6,6 +6,9 @@ const max_name_bytes = 255  // This counts a length byte for each label, and one
 // These mean something in a zone file, so a label that holds one has to escape it.
 const special = ascii_set(`."();\@$`)
 
+// What a host's name is made of (RFC 1123, section 2.1), and the underscore, which some have too.
+const host_bytes = ascii_set_where(byte => byte is 'a'..='z' | '0'..='9' | '-' | '_')
+
 pub type Label = List<u8>
 
 // A full name, leftmost label first. Escapes are decoded and letters are in lower case, so two
@@ -48,6 +51,13 @@ pub fn Name.is_within(self, ancestor: Name) -> Bool {
 }
 
 pub fn Name.is_below(self, ancestor: Name) -> Bool { @is_within(ancestor) and self != ancestor }
+
+// Whether a machine could have this name. One that ends in a number is an IPv4 address.
+pub fn Name.is_host_name(self) -> Bool {
+  last = @labels.last() else return false
+  not last.all(byte => byte.is_digit())
+    and @labels.all(label => label.all(byte => host_bytes.has(byte)))
+}
 
 pub Name is Shown {
   fn text(self) -> Text { @spell(none) }

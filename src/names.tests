@@ -41,6 +41,19 @@ test "labels and names may be as long as DNS allows, and no longer" {
   expect full("a" + longest) fails :long_label
 }
 
+test "a host name has only letters, digits, hyphens and underscores, in any label" {
+  allowed = "abcdefghijklmnopqrstuvwxyzABCDEFGHIJKLMNOPQRSTUVWXYZ0123456789-_"
+  byte = u8(each(0..256))
+  label = "a\\{Int(byte).zero_pad(3)}a"
+  expect full(each("{label}.b.c", "b.{label}.c", "b.c.{label}")).is_host_name()
+    == allowed.bytes.has(byte)
+}
+
+test "a host name may hold numbers, but isn't an address or the root" {
+  expect full(each("ns1", "1.ns.org", "ns.2.0.192.in-addr.arpa", "ns.xn--p1ai")).is_host_name()
+  expect not full(each("192.0.2.53", "192.0.2.53.", "53", ".")).is_host_name()
+}
+
 test "a name that's spelled for another origin keeps its capitals" {
   name = parse("WWW.Proj", full("example.org"))
   expect name.respell("WWW.Proj", full("proj.example.org")) == "WWW"

@@ -31,12 +31,15 @@ pub spec fn is_in_the_way(record: Record, apex: Name, subdomain: Name) -> Bool {
     or (record.kind == "CNAME" and record.owner == subdomain)
 }
 
-// The server isn't an alias, and is only given addresses if it's inside the subdomain.
+// The server has a host's name, isn't an alias, and is only given addresses if it's inside the
+// subdomain.
 pub spec fn can_serve(server: Server, zone: [Record], subdomain: Name) -> Bool {
-  (server.addresses.size == 0 or server.name.is_within(subdomain)) and every record in zone {
-    not (record.kind == "CNAME" and record.owner == server.name)
-      and not (record.kind == "DNAME" and is_under(server.name, record.owner))
-  }
+  server.name.is_host_name()
+    and (server.addresses.size == 0 or server.name.is_within(subdomain))
+    and every record in zone {
+      not (record.kind == "CNAME" and record.owner == server.name)
+        and not (record.kind == "DNAME" and is_under(server.name, record.owner))
+    }
 }
 
 // Each address that's given is in the zone already, or is of a family that it lacks for the server.
