@@ -25,6 +25,7 @@ Splitting
 - The subdomain's own DS records stay in the parent, so a subdomain that has nothing else is refused.
 - The child's SOA record is the parent's, with the first `--ns` as its primary server.
 - Without `--ttl`, new NS and address records live as long as the parent's first NS record, or else its SOA record.
+- A new name server's name has only ASCII letters, digits, hyphens and underscores in its labels, and its last label isn't a number. So an address, or a list with commas, is refused.
 - An address given with `--ns` is refused if the server is outside the subdomain, or if the zone has addresses of that family for it and this isn't one.
 - There's a warning for a signed zone, a DS record at the subdomain, a name server in the parent with no address record, and a name server that looks like a relative name.
 

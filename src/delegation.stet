@@ -131,6 +131,12 @@ fn check_server(zone: [Record], request: Request, server: Server) {
       and rules.can_serve(server, zone, request.subdomain))
 
   name = server.name
+  if not name.is_host_name() {
+    fail refusal(
+      "the name server {name} isn't a host name: give each its own --ns, as NAME or NAME=ADDRESS"
+    )
+  }
+
   if request.servers.count(other => other.name == name) > 1 {
     fail refusal("the name server {name} is given twice (commas separate several addresses)")
   }
