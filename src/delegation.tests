@@ -56,6 +56,14 @@ test "the subdomain has to be the zone's to give" {
   expect why_refused(zone_with("other NS b.net.\na.other TXT x"), request).contains(reason)
 }
 
+test "a wildcard can't be delegated, though it moves with the name above it" {
+  zone = zone_with("*.proj A 192.0.2.1")
+  request = request_for([server("a.net")])
+  wildcard = name(each("*.proj.org", `\042.proj.org`))
+  expect why_refused(zone, Request { ..request, subdomain: wildcard }).contains("is a wildcard")
+  expect plan(zone, request) succeeds
+}
+
 test "a server is given once, with addresses only if it's inside" {
   zone = zone_with("proj TXT x")
   expect why_refused(zone, request_for([server("a.net"), server("A.net.")])).contains("twice")
