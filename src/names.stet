@@ -52,6 +52,9 @@ pub fn Name.is_within(self, ancestor: Name) -> Bool {
 
 pub fn Name.is_below(self, ancestor: Name) -> Bool { @is_within(ancestor) and self != ancestor }
 
+// Whether it stands for the names beside it that have no records of their own (RFC 4592).
+pub fn Name.is_wildcard(self) -> Bool { @labels.first() is some(label) and label is ['*'] }
+
 // Whether a machine could have this name. One that ends in a number is an IPv4 address.
 pub fn Name.is_host_name(self) -> Bool {
   last = @labels.last() else return false

@@ -41,6 +41,11 @@ test "labels and names may be as long as DNS allows, and no longer" {
   expect full("a" + longest) fails :long_label
 }
 
+test "a wildcard's whole first label is a star" {
+  expect full(each("*", "*.org", `\*.org`)).is_wildcard()
+  expect not full(each(".", "*a.org", "a*.org", "a.*.org")).is_wildcard()
+}
+
 test "a host name has only letters, digits, hyphens and underscores, in any label" {
   allowed = "abcdefghijklmnopqrstuvwxyzABCDEFGHIJKLMNOPQRSTUVWXYZ0123456789-_"
   byte = u8(each(0..256))

@@ -19,6 +19,7 @@ pub spec fn can_delegate(zone: [Record], request: Request) -> Bool {
 
 pub spec fn can_give(zone: [Record], apex: Name, subdomain: Name) -> Bool {
   is_under(subdomain, apex)
+    and not subdomain.is_wildcard()
     and (any record in zone { belongs_to(record, subdomain) })
     and every record in zone { not is_in_the_way(record, apex, subdomain) }
 }
