@@ -28,7 +28,7 @@ The exit code is 1 if the zone or the split is refused, 2 for a bad argument or 
 
 ## What it refuses
 - A file that it can't fully resolve: one with `$INCLUDE` or `$GENERATE`, an unknown type, or a class other than IN.
-- A subdomain that has no records to move, is a CNAME, is already delegated, or is below a delegation or a DNAME.
+- A subdomain that has no records to move, is a wildcard or a CNAME, is already delegated, or is below a delegation or a DNAME.
 - A name server that isn't a host name, is given twice, is an alias, or is inside the subdomain and has no address.
 
 ## How far to trust it

@@ -102,6 +102,11 @@ fn check_subdomain(zone: [Record], apex: Name, subdomain: Name) {
     fail refusal("{subdomain} isn't the full name of a subdomain of {apex}")
   }
 
+  // NS records at a wildcard have no defined meaning (RFC 4592, section 4.2).
+  if subdomain.is_wildcard() {
+    fail refusal("{subdomain} is a wildcard, so give the subdomain's own name, without the *")
+  }
+
   // Records below a delegation or a DNAME aren't served, so a split would change what they mean.
   for record in zone {
     owner = record.owner
