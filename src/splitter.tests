@@ -55,6 +55,31 @@ test "an indented comment above a record doesn't come to continue another's" {
   expect files.parent.text.contains("; d\n\n  ; f\n")
 }
 
+test "a heading by a directive doesn't become a note on the child's record above it" {
+  files = split_org("""
+    @ 60 SOA ns admin 1 2 3 4 5
+    proj TXT a
+    www TXT b
+    ; the build farm
+    $ORIGIN ci.proj.org.
+
+    runner TXT c
+    """)
+  expect files.child.text.contains("TXT a\n\n; the build farm\n\nrunner.ci")
+}
+
+test "an indented comment by a directive doesn't come to continue a record's" {
+  files = split_org("""
+    @ 60 SOA ns admin 1 2 3 4 5
+    proj TXT a
+    b TXT b ; b
+    c.proj TXT c
+      ; short while we move
+    $TTL 5
+    """)
+  expect files.parent.text.contains("; b\n\n  ; short")
+}
+
 test "Windows line endings and bytes that aren't UTF-8 are kept" {
   latin: List<u8> = ['"', 0xE9, '"', ';', 0xFF, '\r', '\n']
   files = split_org(concat(["@ 60 SOA ns admin 1 2 3 4 5\r\nproj TXT ", latin]))
