@@ -7,7 +7,7 @@ import ./main
 import ./names { Name }
 import ./reader
 import ./records { Record }
-import ./samples { Address, Format, Host, Known, Row, Sample, Seconds, Step, Value }
+import ./samples { Address, Comments, Format, Host, Remarks, Row, Sample, Seconds, Step, Value }
 import ./splitter
 
 type Addresses = List<Address> where it.size <= 3
@@ -198,12 +198,28 @@ fn Case.expect_comments(self, sample: Sample, parent: [u8], child: [u8]) {
 
   expect comments_in(parent) == in_parent + sample.loose
   expect comments_in(child) == in_child
-  expect_beside(parent, @origin(), sample.known.filter(known => @order.stays(known.row, rows)))
-  expect_beside(child, none, sample.known.filter(known => @order.moves(known.row)))
+
+  parent_subjects = subjects_in(parent, @origin())
+  child_subjects = subjects_in(child, none)
+  for known in sample.known {
+    for comment in known.comments {
+      if @order.stays(known.row, rows) { expect parent_subjects.get(comment) == known.printed }
+      if @order.moves(known.row) { expect child_subjects.get(comment) == known.printed }
+    }
+
+    // No record gains a comment, except that the child has no directives to part a record from
+    // those that led up to it.
+    for comment in known.loose {
+      expect not parent_subjects.has(comment)
+      if child_subjects.get(comment) is some(subject) { expect subject == known.printed }
+    }
+  }
+
+  for comment in sample.loose { expect not parent_subjects.has(comment) }
 }
 
-// Someone who reads the new file by the same rules finds each record's comments with it.
-fn expect_beside(file: [u8], origin: Name?, wanted: [Known]) {
+// The record that each comment is about, to someone who reads the new file by the same rules.
+fn subjects_in(file: [u8], origin: Name?) -> Map<Text, Text> {
   entries = reader.read(file, origin)
   (found, _) = blocks.group(entries)
   var about = Map<Text, Text>()
@@ -213,9 +229,7 @@ fn expect_beside(file: [u8], origin: Name?, wanted: [Known]) {
     }
   }
 
-  for known in wanted {
-    for comment in known.comments { expect about.get(comment) == known.printed }
-  }
+  about
 }
 
 // Splits the case, and expects either a refusal or the two files, as the model says.
@@ -264,6 +278,29 @@ test "each record is handled as the model says, alone and beside one that moves"
       row = Step.row(Row { owner, value })
       Case { steps: [row], order }.check()
       Case { steps: [row, :row(Row { owner: :deep, value: :text(:proj) })], order }.check()
+    }
+  }
+}
+
+test "comments keep their subjects around a directive, whichever records move" {
+  var rows = List<Step>()
+  for owner in [Host.proj, Host.lookalike] {
+    for comments in [Comments {}, Comments { beside: 1 }, Comments { below: 1 }] {
+      rows.push(:row(Row { owner, value: :text(:ci), comments }))
+    }
+  }
+
+  var middle: List<Step> = [:origin(:apex, each(Remarks.all))]
+  if each(false, true) { middle.push(:blank_line) }
+  first = Step.row(Row { owner: :deep, value: :text(:ci) })
+  order = Order { first: NewServer { host: :foreign } }
+  for far in rows {
+    for near in rows {
+      above = [first, far, near] + middle
+      Case { steps: above, order }.check()
+      for owner in [Host.server, Host.namesake] {
+        Case { steps: above + [:row(Row { owner, value: :text(:ci) })], order }.check()
+      }
     }
   }
 }

@@ -66,10 +66,13 @@ pub data Row {
   comments: Comments = Comments {},
 }
 
+// A directive's comments, one above it and one beside it.
+pub type Remarks = absent | flush | indented
+
 pub type Step =
   | row(Row)
-  | origin(Host, has_comments: Bool)
-  | default_ttl(Seconds, has_comments: Bool)
+  | origin(Host, Remarks)
+  | default_ttl(Seconds, Remarks)
   | loose_comment
   | blank_line
 
@@ -181,15 +184,14 @@ fn Sample.add_row(edit self, row: Row) {
 }
 
 fn Sample.add(edit self, step: Step) {
-  if step is not :row(_) { @can_continue_comment = false }
   match step {
     :row(row) => @add_row(row)
-    :origin(host, has_comments) => {
-      @add_directive("$ORIGIN {@spell(host, :relative)}", has_comments)
+    :origin(host, remarks) => {
+      @add_directive("$ORIGIN {@spell(host, :relative)}", remarks)
       @origin = host
     }
-    :default_ttl(seconds, has_comments) => {
-      @add_directive("$TTL {seconds}", has_comments)
+    :default_ttl(seconds, remarks) => {
+      @add_directive("$TTL {seconds}", remarks)
       @default_ttl = seconds
     }
     :loose_comment => {
@@ -199,9 +201,13 @@ fn Sample.add(edit self, step: Step) {
     }
     :blank_line => @text.add("\n")
   }
+
+  if step is not :row(_) { @can_continue_comment = false }
 }
 
-fn Sample.add_directive(edit self, directive: Str, has_comments: Bool) {
+fn Sample.add_directive(edit self, directive: Str, remarks: Remarks) {
+  has_comments = remarks is not :absent
+  if remarks is :indented and not @can_continue_comment { @text.add("  ") }
   if has_comments { @add_loose_comment() }
   @text.add(directive)
   if has_comments { @add_loose_comment() } else { @text.add("\n") }
