@@ -31,7 +31,7 @@ Splitting
 
 Layout
 - A record's comments are those on its lines and directly above it. Those directly below it count too if they end a paragraph, or are indented to continue its own.
-- Any other comment stays in the parent, and is copied to the child if the next record moves.
+- Any other comment stays in the parent, and is copied to the child if the next record moves. There it starts a paragraph, and may head that record.
 - Where lines were left out, a blank one is added if a comment could seem to be about its new neighbor.
 - The parent keeps all its directives, and the pointers stand where the first moved record was. If the original needed `--origin`, so does the parent.
 - New lines end as the original's first line does. A byte-order mark is dropped.

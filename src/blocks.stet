@@ -13,8 +13,8 @@ pub data Block {
 pub fn Block.ends_with_comment(self) -> Bool { @own[@own.size - 1].line.is_comment() }
 
 // Such a comment would seem to continue one that came straight before it.
-pub fn Block.begins_with_indented_comment(self) -> Bool {
-  @own[0].line.is_comment() and @own[0].line.is_indented()
+pub fn begins_with_indented_comment(entries: [Entry]) -> Bool {
+  entries.first() is some(first) and first.line.is_comment() and first.line.is_indented()
 }
 
 pub spec fn lines_of(blocks: [Block]) -> [Entry] {

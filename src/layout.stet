@@ -1,5 +1,5 @@
 // Lays out the two files, keeping the original's order, spacing and comments.
-import ./blocks { Block, group }
+import ./blocks { Block, begins_with_indented_comment, group }
 import ./comments { delegation_note }
 import ./delegation { Delegation }
 import ./division { Boundary }
@@ -24,7 +24,7 @@ pub fn parent_file(
     stays = boundary.is_in_parent(block.record)
     if stays {
       has_new_neighbor = follows_gap and block.lead_in.is_empty()
-      if has_new_neighbor and block.begins_with_indented_comment() { writer.end_paragraph() }
+      if has_new_neighbor and begins_with_indented_comment(block.own) { writer.end_paragraph() }
       for entry in block.own { writer.copy_entry(entry) }
     }
 
@@ -42,6 +42,7 @@ fn add_delegation(edit writer: Writer, new: Delegation) {
 
 // Where records have left a gap, the blank lines that were between them become one.
 fn copy_loose_lines(edit writer: Writer, entries: [Entry], follows_gap: Bool) {
+  if follows_gap and begins_with_indented_comment(entries) { writer.end_paragraph() }
   for entry in entries {
     if follows_gap and entry.line.is_blank() {
       writer.end_paragraph()
@@ -66,7 +67,7 @@ pub fn child_file(entries: [Entry], new: Delegation, boundary: Boundary) -> List
     if moves {
       // Where lines stay behind, a blank one keeps each comment with its own record.
       has_new_neighbor = follows_gap or not block.lead_in.is_empty()
-      if has_new_neighbor and (follows_comment or block.begins_with_indented_comment()) {
+      if has_new_neighbor and (follows_comment or begins_with_indented_comment(block.own)) {
         writer.end_paragraph()
       }
 
@@ -82,6 +83,8 @@ pub fn child_file(entries: [Entry], new: Delegation, boundary: Boundary) -> List
 
 // Loose comments may be about either zone, so both files get those that lead up to a moved record.
 fn move_block(edit writer: Writer, block: Block) {
+  // The directive that parted them from the record above is gone, so a blank line does that.
+  if block.lead_in.any(entry => not entry.line.comments.is_empty()) { writer.end_paragraph() }
   for entry in block.lead_in {
     if entry.line.is_blank() { writer.end_paragraph() }
     for comment in entry.line.comments { writer.add_comment(comment) }
