@@ -44,6 +44,14 @@ for taken in link pipe; do
 done
 cmp "$example/example.org.zone" in
 
+# Output that can't be printed isn't mistaken for a panic, after which nothing is saved.
+to_full_disk() { "$@" > /dev/full; }
+expect_exit 3 to_full_disk "$PROGRAM" records in
+expect_exit 3 to_full_disk split_example --parent parent2 --child child2
+expect_text err 'standard output'
+cmp parent parent2
+cmp child child2
+
 expect_exit 2 "$PROGRAM" records missing
 expect_text err 'no such file or folder'
 
