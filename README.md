@@ -24,7 +24,7 @@ To see what a zone means, with every name and lifetime written out:
 
     tmp/main records example/example.org.zone
 
-The exit code is 1 if the zone or the split is refused, 2 for a bad argument or a file that can't be read, and 3 for one that can't be written.
+The exit code is 1 if the zone or the split is refused, 2 for a bad argument or a file that can't be read, and 3 if a file or standard output can't be written.
 
 ## What it refuses
 - A file that it can't fully resolve: one with `$INCLUDE` or `$GENERATE`, an unknown type, or a class other than IN.

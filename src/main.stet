@@ -110,9 +110,13 @@ fn split(zone: cli.File, subdomain: Str, options: Split) {
     io.print_error("zonesplit: warning: {warning}")
   }
 
-  Console.print("{options.child}: {files.child.records.size} records")
-  Console.print("{options.parent}: {files.parent.records.size} records")
-  Console.print("The parent's serial number is unchanged. Raise it before you publish.")
+  summary = """
+    {options.child}: {files.child.records.size} records
+    {options.parent}: {files.parent.records.size} records
+    The parent's serial number is unchanged. Raise it before you publish.
+
+    """
+  io.write_stdout(summary) catch e { fail not_written(e) }
 }
 
 fn print_records(zone: cli.File, options: Records) {
