@@ -75,6 +75,13 @@ fn run(command: Command) {
 }
 
 fn split(zone: cli.File, subdomain: Str, options: Split) {
+  // Each text goes to the path that was given for it, and a split that succeeds has saved both.
+  claim before outputs.save_both(parent, _, child, _) {
+    identical(parent, options.parent.path()) and identical(child, options.child.path())
+  }
+
+  claim if succeeds { outputs.save_both returned _ }
+
   if "{options.parent}" == "{options.child}" {
     fail bad_argument("--parent and --child name the same file")
   }

@@ -33,6 +33,10 @@ fn save(path: Path, text: [u8]) {
 
 // Fails if anything else has that name.
 fn is_saved(path: Path, text: [u8]) -> Bool {
+  claim if succeeds and result {
+    any io.read(found) returned bytes { identical(found, path) and bytes == text }
+  }
+
   stat = io.stat(path) else return false
   if stat.kind is not :file or io.read(path) != text { fail io.error(path, :exists) }
   true
