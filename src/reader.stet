@@ -59,6 +59,12 @@ pub fn read(file: [u8], origin: Name?) -> List<Entry> {
 }
 
 pub fn records_in(entries: [Entry]) -> List<Record> {
+  // A split's claims are about these records, so none may be dropped or made up here.
+  claim every record: Record {
+    result.count_of(record)
+      == entries.count(entry => entry.meaning is :record(held, _) and held == record)
+  }
+
   entries.filter_map(entry => if entry.meaning is :record(record, _) { record } else { none })
 }
 
