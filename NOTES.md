@@ -3,6 +3,7 @@
 ## Open questions
 - **Should the parent's serial number go up?** Secondaries ignore the new file until it does, but the spec says that every record keeps its data. So the SOA record is left alone, and the command reminds you to raise it.
 - **Which name servers keep an address in the parent?** Taken to be each one inside the subdomain that an NS record of the new parent names: the new servers, and any that serve the parent itself or another of its subdomains. One that only serves a delegation further down moves out with that delegation.
+- **May a new name server take a name that a wildcard answers for?** With `*.proj A 192.0.2.2`, `--ns ns.proj.example.org=198.51.100.53` is accepted, and the wildcard no longer answers for `ns.proj`. No record changes, and that name was asked for, so there's no refusal or warning.
 
 ## Rules that must always hold
 1. Every original record keeps its full name, lifetime and data, whichever file it lands in.

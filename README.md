@@ -39,7 +39,7 @@ The exit code is 1 if the zone or the split is refused, 2 for a bad argument or 
 - Every name server inside the subdomain that the parent points to has an address in the parent.
 - A split is refused exactly when the subdomain or a name server breaks a rule above or in NOTES.md, or the zone lacks a single SOA record. That doesn't rule out a panic in the check below.
 
-It's also proved that only the two checked texts are saved, and the child first. The compiler checks that the program has no call that overwrites or removes a file.
+It's also proved that only the two checked texts are saved, each at the path that was given for it, and the child first. A split that succeeds has saved both, or found them already there. The compiler checks that the program has no call that overwrites or removes a file.
 
 **Checked on every run:** writing the two files' text isn't proved. So before anything is saved, both are read back, and have to give exactly those records, and exactly their shares of the comments, in order. The shares are proved to lose no comment. If the check fails, that's a bug: the program panics with exit code 101, and saves nothing.
 
@@ -47,7 +47,8 @@ It's also proved that only the two checked texts are saved, and the child first.
 - Reading zone files, which that check relies on too, so it can't see a mistake there. Each known type has a sample that says where its names stand. The samples were written from memory of the RFCs.
 - That a valid zone passes the check. Generated zones and requests are compared with a model, but not with a real name server.
 - Which record a comment is about, and so which file gets it, and that it stays beside that record.
+- What counts as a host name or a wildcard, which the proof about refusals takes as given.
 - Reading the command line, the wording of refusals, and the warnings.
-- That each text goes to the path that was given for it, and saving under crashes, disk failures and two runs at once.
+- Saving under crashes, disk failures and two runs at once.
 
-It works in memory. A million records like those in test/large.sh take about 5 seconds and 2.3 GB.
+It works in memory. A million records like those in test/large.sh take about 5 seconds and 2.3 GB. Names with many labels take more: 200,000 records of an IPv6 reverse zone need about 1.4 GB.
