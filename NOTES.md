@@ -1,9 +1,7 @@
 # Notes
 
 ## Open questions
-- **Should the parent's serial number go up?** Secondaries ignore the new file until it does, but the spec says that every record keeps its data. So the SOA record is left alone, and the command reminds you to raise it.
-- **Which name servers keep an address in the parent?** Taken to be each one inside the subdomain that an NS record of the new parent names: the new servers, and any that serve the parent itself or another of its subdomains. One that only serves a delegation further down moves out with that delegation.
-- **May a new name server take a name that a wildcard answers for?** With `*.proj A 192.0.2.2`, `--ns ns.proj.example.org=198.51.100.53` is accepted, and the wildcard no longer answers for `ns.proj`. No record changes, and that name was asked for, so there's no refusal or warning.
+None.
 
 ## Rules that must always hold
 1. Every original record keeps its full name, lifetime and data, whichever file it lands in.
@@ -12,6 +10,8 @@
 4. A name server inside the moved subdomain keeps an address record in the parent.
 5. No comment is lost, and a record's comments go where it goes.
 6. No existing file is ever overwritten, and no file is left half written.
+7. A zone splits into exactly the records that it would if its `$INCLUDE` and `$GENERATE` lines were written out by hand.
+8. No included file is ever changed, and nothing outside `--directory` is ever included.
 
 ## Other rules
 Reading
@@ -21,8 +21,30 @@ Reading
 - Names and addresses in a record's data are checked. The rest is copied as it's written.
 - A type that isn't known needs RFC 3597's form, `TYPE999 \# 1 00`. SOA, NS, A and AAAA records can't be in that form.
 
+`$INCLUDE FILE [ORIGIN]`
+- FILE is relative to `--directory` at every depth. It may be a full path only if it begins with that folder as it was given, by whole names.
+- `..` and links are followed while they stay in the folder. A path that leaves it is refused, even if it comes back.
+- FILE may be in quotes, inside which `\"` gives a quote. Any other backslash is part of the name.
+- The file begins with the current owner, and with ORIGIN or else the current origin. Both go back to what they were when it ends. Lifetimes pass in and out, so its `$TTL` outlasts it.
+- A file may be included more than once, but never within itself, under any name.
+
+`$GENERATE START-STOP[/STEP] OWNER [TTL] [CLASS] TYPE DATA`
+- START, STOP and STEP are whole numbers up to 2147483647. START is at most STOP, and STEP is at least 1.
+- DATA is one word, or is in quotes, which are removed. Inside them `\"` gives a quote. What's left is read like any record's data, so a bare `;` begins a comment.
+- In OWNER and DATA, `$` gives the value, `$$` gives `$`, and `\$` is left alone. `${OFFSET[,WIDTH[,BASE]]}` adds OFFSET and pads with zeros, in base `d`, `o`, `x` or `X`. Other forms in braces (even `${+1}`), a sum below zero and a WIDTH above 127 are refused.
+- Its records don't change the owner that the next line inherits, though they pass on their lifetime like any others.
+
+Both
+- Together they may yield 1,000,000 lines. Each generated record counts, and so does every line of an included file, each time that it's included. The zone's own lines don't.
+- Every refusal, warning, kept address and count takes in the records that they yield. A mistake is reported at its own `FILE:LINE`, and one in a generated record at the `$GENERATE` line.
+- The child holds neither. In the parent, such a line stays as written if none of its records move and they all still mean the same. An address that both files get counts as moving.
+- Otherwise it's written out in its place, with a warning, and the same choice is made for each such line in a written-out file.
+
 Splitting
 - The zone has one SOA record, which may be repeated exactly, as a zone transfer does.
+- The parent's SOA record is left alone, and the command reminds you to raise its serial number.
+- The parent keeps the addresses of each server inside the subdomain that one of its own NS records names. A server that only serves a delegation further down moves out with that delegation.
+- A new name server may take a name that a wildcard answered for, with no refusal or warning.
 - The subdomain's own DS records stay in the parent, so a subdomain that has nothing else is refused.
 - The child's SOA record is the parent's, with the first `--ns` as its primary server.
 - Without `--ttl`, new NS and address records live as long as the parent's first NS record, or else its SOA record.
@@ -34,5 +56,7 @@ Layout
 - A record's comments are those on its lines and directly above it. Those directly below it count too if they end a paragraph, or are indented to continue its own.
 - Any other comment stays in the parent, and is copied to the child if the next record moves. There it starts a paragraph, and may head that record.
 - Where lines were left out, a blank one is added if a comment could seem to be about its new neighbor.
-- The parent keeps all its directives, and the pointers stand where the first moved record was. If the original needed `--origin`, so does the parent.
+- Comments by an `$INCLUDE` or `$GENERATE` line are no record's own, and their next record is the first that it yields. Those in a file that stays included aren't copied to either new file.
+- What's written out stands between blank lines, with a `$ORIGIN` line wherever the origin changes or goes back.
+- The parent keeps all its other directives, and the pointers stand where the first moved record was. If the original needed `--origin`, so does the parent.
 - New lines end as the original's first line does. A byte-order mark is dropped.
