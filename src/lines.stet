@@ -2,7 +2,7 @@
 
 const blanks = ascii_set(" \t")
 const separators = ascii_set(" \t\r\n();")
-const byte_order_mark: [u8; 3] = [0xEF, 0xBB, 0xBF]
+pub const byte_order_mark: [u8; 3] = [0xEF, 0xBB, 0xBF]
 
 // A mistake in a zone file.
 pub data ZoneError { line: Int, message: Text }
@@ -96,4 +96,10 @@ fn first_word(text: [u8], line: Int) -> [u8] {
   }
 
   text
+}
+
+// A word without the quotes around it, inside which `\"` gives a quote. Other escapes are kept.
+pub fn unquote(word: [u8]) -> List<u8> {
+  // The closing quote ends a word, so each one before it has a backslash of its own.
+  if word.starts_with("\"") { word[1..word.size - 1].replace(`\"`, `"`) } else { word }
 }

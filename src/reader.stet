@@ -106,8 +106,22 @@ fn read_record(line: Line, words: [[u8]], context: Context) -> Meaning {
     read_name(line, words[0], context)
   }
 
-  var rest = if line.is_indented() { words } else { words[1..] }
-  var stated_ttl: Ttl? = none, has_class = false
+  (stated_ttl, rest) = read_ttl_and_class(line, if line.is_indented() { words } else { words[1..] })
+  if rest.is_empty() { fail line.error("the record has no type") }
+  kind = read_kind(line, rest[0])
+  fields = read_fields(line, kind, rest[1..], context)
+  ttl = (stated_ttl else context.inherited_ttl(kind, fields))
+    else fail line.error("the record has no lifetime, and there's none above to inherit")
+
+  :record(Record { owner, ttl, kind, fields }, states_ttl: stated_ttl is not none)
+}
+
+// Reads what may stand between an owner and a type. Returns the lifetime, and the words that
+// follow.
+pub fn read_ttl_and_class(line: Line, words: [[u8]]) -> (Ttl?, [[u8]]) {
+  from words
+
+  var rest = words, stated_ttl: Ttl? = none, has_class = false
   while rest.first() is some(word) {
     if stated_ttl is none and word[0].is_digit() {
       stated_ttl = read_ttl(line, word)
@@ -120,13 +134,7 @@ fn read_record(line: Line, words: [[u8]], context: Context) -> Meaning {
     rest = rest[1..]
   }
 
-  if rest.is_empty() { fail line.error("the record has no type") }
-  kind = read_kind(line, rest[0])
-  fields = read_fields(line, kind, rest[1..], context)
-  ttl = (stated_ttl else context.inherited_ttl(kind, fields))
-    else fail line.error("the record has no lifetime, and there's none above to inherit")
-
-  :record(Record { owner, ttl, kind, fields }, states_ttl: stated_ttl is not none)
+  (stated_ttl, rest)
 }
 
 fn is_internet_class(word: [u8]) -> Bool {
