@@ -3,6 +3,7 @@ import ./blocks { Block, begins_with_indented_comment, group }
 import ./comments { delegation_note }
 import ./delegation { Delegation }
 import ./division { Boundary }
+import ./lines { Line }
 import ./names { Name }
 import ./reader { Entry }
 import ./writer { Writer }
@@ -43,13 +44,29 @@ fn add_delegation(edit writer: Writer, new: Delegation) {
 // Where records have left a gap, the blank lines that were between them become one.
 fn copy_loose_lines(edit writer: Writer, entries: [Entry], follows_gap: Bool) {
   if follows_gap and begins_with_indented_comment(entries) { writer.end_paragraph() }
+
+  // Without their directive, these comments would seem to be about the record above.
+  if entries.first_where(entry => not entry.line.is_comment())?.meaning is some(:start(_, _)) {
+    writer.end_paragraph()
+  }
+
   for entry in entries {
-    if follows_gap and entry.line.is_blank() {
+    if entry.meaning is :start(_, origin) | :end(origin) {
+      mark_edge(edit writer, entry.line, origin)
+    } else if follows_gap and entry.line.is_blank() {
       writer.end_paragraph()
     } else {
       writer.copy_entry(entry)
     }
   }
+}
+
+// Stands for the start or the end of what's written out. A blank line keeps the comments on each
+// side from the records on the other.
+fn mark_edge(edit writer: Writer, line: Line, origin: Name?) {
+  for comment in line.comments { writer.add_comment(comment) }
+  writer.end_paragraph()
+  if origin is some(name) { writer.set_origin(name) }
 }
 
 // A whole zone for the subdomain, which states its own origin.

@@ -7,11 +7,18 @@ pub const byte_order_mark: [u8; 3] = [0xEF, 0xBB, 0xBF]
 // A mistake in a zone file.
 pub data ZoneError { line: Int, message: Text }
 
+// Where a line is.
+pub data Place { line: Int }
+
+pub fn Place.error(self, message: Str) -> ZoneError { ZoneError { line: @line, message } }
+
 // A word with its quotes and escapes, and its offset in its line's text.
 pub data Word { text: [u8], at: Size }
 
 // One line, or several that parentheses join. `text` is all of it, with its line ending.
 pub data Line { number: Int, text: [u8], words: List<Word>, comments: List<[u8]> }
+
+pub fn Line.empty() -> Line { Line { number: 0, text: [], words: [], comments: [] } }
 
 pub fn Line.is_indented(self) -> Bool { @text.first() is some(byte) and blanks.has(byte) }
 
@@ -39,6 +46,11 @@ pub fn read(file: [u8]) -> List<Line> {
   }
 
   lines
+}
+
+// Reads lines that a directive made, which all take its number. They have no line endings.
+pub fn read_generated(text: [u8], number: Int) -> List<Line> {
+  text.trim_end_chars("\n").split('\n').map(line => first_line(line, number))
 }
 
 fn first_line(text: [u8], number: Int) -> Line {

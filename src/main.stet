@@ -5,6 +5,7 @@ import io
 import system
 import ./delegation { Refusal, Request, Server }
 import ./division { NoAddress }
+import ./expansions { Expansions }
 import ./lifetimes { Ttl, ttl_help }
 import ./lines { ZoneError }
 import ./names { Name }
@@ -94,7 +95,8 @@ fn split(zone: cli.File, subdomain: Str, options: Split) {
   }
 
   file = read_zone(zone)
-  entries = reader.read(file, origin) catch e { fail mistake_in(zone, e) }
+  yields = gather(zone, file)
+  entries = reader.read(file, origin, yields) catch e { fail mistake_in(zone, e) }
   files = splitter.split(entries, origin, request) catch e {
     fail match e {
       Refusal { message } => refused(message)
@@ -113,7 +115,8 @@ fn split(zone: cli.File, subdomain: Str, options: Split) {
     fail not_written(e)
   }
 
-  for warning in warnings.about(files.parent.records, request) {
+  written_out = files.written_out.map(place => warnings.written_out("{zone}:{place.line}"))
+  for warning in written_out + warnings.about(files.parent.records, request) {
     io.print_error("zonesplit: warning: {warning}")
   }
 
@@ -129,7 +132,8 @@ fn split(zone: cli.File, subdomain: Str, options: Split) {
 fn print_records(zone: cli.File, options: Records) {
   origin = options.origin.map(read_name)
   file = read_zone(zone)
-  entries = reader.read(file, origin) catch e { fail mistake_in(zone, e) }
+  yields = gather(zone, file)
+  entries = reader.read(file, origin, yields) catch e { fail mistake_in(zone, e) }
   io.with_stdout(add => {
     for record in reader.records_in(entries) { add(record.spell(none) + ['\n']) }
   }) catch e {
@@ -163,6 +167,10 @@ fn read_ttl(text: Str) -> Ttl {
 
 fn read_zone(zone: cli.File) -> List<u8> {
   io.read(zone.path()) catch e { fail bad_argument(e.unquoted()) }
+}
+
+fn gather(zone: cli.File, file: [u8]) -> Expansions {
+  expansions.gather(file) catch e { fail mistake_in(zone, e) }
 }
 
 fn mistake_in(zone: cli.File, error: ZoneError) -> Failure {

@@ -1,8 +1,9 @@
 // Works out what each line of a zone file means (RFC 1035, section 5, and RFC 2308, section 4).
 import addr
+import ./expansions { Expansions }
 import ./kinds
 import ./lifetimes { Ttl, ttl_help }
-import ./lines { Line }
+import ./lines { Line, Place }
 import ./names { Name }
 import ./records { Field, Kind, Record, address_kind }
 
@@ -10,12 +11,20 @@ pub type Meaning =
   | record(Record, states_ttl: Bool)
   | origin(Name)
   | default_ttl(Ttl)
+  | start(Source, origin: Name?)  // An $INCLUDE or $GENERATE line. What it yields comes next.
+  | end(origin: Name?)  // An empty line that's put after those, with the origin that comes back.
   | nothing  // The line is blank, or only a comment.
 
 // A comment, from its semicolon to the end of its line.
 pub type Comment = List<u8>
 
-pub data Entry { line: Line, meaning: Meaning }
+// Each $INCLUDE or $GENERATE line that's read gets the next number, from 1.
+pub data Source { id: Int, place: Place }
+
+pub const zone_id = 0
+
+// `source_id` is that of the directive that yielded the line, or else `zone_id`.
+pub data Entry { line: Line, meaning: Meaning, source_id: Int }
 
 // What a line inherits from those above it.
 pub data Context {
@@ -23,6 +32,7 @@ pub data Context {
   owner: Name? = none,
   default_ttl: Ttl? = none,
   last_ttl: Ttl? = none,
+  outer_owners: List<Name?> = [],  // The owner at each `start` that hasn't ended.
 }
 
 // The lifetime of a record that states none. As in BIND, an SOA record that has nothing to inherit
@@ -42,20 +52,54 @@ pub fn Context.advance(edit self, meaning: Meaning) {
       @owner = record.owner
       @last_ttl = record.ttl
     }
+    :start(_, origin) => {
+      @outer_owners.push(@owner)
+      @origin = origin
+    }
+    :end(origin) => {
+      @owner = @outer_owners.pop() else panic("each end has a start")
+      @origin = origin
+    }
     :nothing => {}
   }
 }
 
-// `origin` applies until the file's first $ORIGIN.
-pub fn read(file: [u8], origin: Name?) -> List<Entry> {
-  var entries = List<Entry>(), context = Context { origin }
-  for line in take lines.read(file) {
-    meaning = read_line(line, context)
-    context.advance(meaning)
-    entries.push(Entry { line, meaning })
-  }
+// The zone, or what a directive yields, while it's being read.
+type Unread { id: Int, reversed_lines: List<Line>, outer_origin: Name? }
 
-  entries
+// `origin` applies until the file's first $ORIGIN. `yields` has to cover its $GENERATE lines.
+pub fn read(file: [u8], origin: Name?, yields: Expansions = expansions.empty) -> List<Entry> {
+  var entries = List<Entry>(), context = Context { origin }, next_id = zone_id + 1
+  var open: List<Unread> = [unread(zone_id, lines.read(file), origin)]
+  loop {
+    edit current = open[open.size - 1]
+    source_id = current.id
+    line = current.reversed_lines.pop() else {
+      if source_id == zone_id { return entries }
+      end = Meaning.end(current.outer_origin)
+      _ = open.pop()
+      context.advance(end)
+      entries.push(Entry { line: Line.empty(), meaning: end, source_id })
+      continue
+    }
+
+    meaning = read_line(line, context, Source { id: next_id, place: Place { line: line.number } })
+    if meaning is :start(source, _) {
+      expansion = yields.of_line(line) else fail line.error("what the line yields wasn't gathered")
+      open.push(
+        unread(source.id, lines.read_generated(expansion.text, line.number), context.origin)
+      )
+      next_id += 1
+    }
+
+    context.advance(meaning)
+    entries.push(Entry { line, meaning, source_id })
+  }
+}
+
+fn unread(id: Int, take lines: List<Line>, take outer_origin: Name?) -> Unread {
+  lines.reverse()
+  Unread { id, reversed_lines: lines, outer_origin }
 }
 
 pub fn records_in(entries: [Entry]) -> List<Record> {
@@ -78,20 +122,22 @@ pub spec fn comments_of(entries: [Entry]) -> [Comment] {
   entries.flat_map(entry => entry.line.comments.map(comment => copy comment))
 }
 
-fn read_line(line: Line, context: Context) -> Meaning {
+// `source` is what the line would start, if it yields others.
+fn read_line(line: Line, context: Context, source: Source) -> Meaning {
   words = line.words.map(word => word.text)
   if words.is_empty() { return :nothing }
-  if words[0].starts_with("$") { return read_directive(line, words, context) }
+  if words[0].starts_with("$") { return read_directive(line, words, context, source) }
   read_record(line, words, context)
 }
 
-fn read_directive(line: Line, words: [[u8]], context: Context) -> Meaning {
+fn read_directive(line: Line, words: [[u8]], context: Context, source: Source) -> Meaning {
   directive = words[0].upper_ascii().utf8_lossy()
   match directive {
     "$ORIGIN" | "$TTL" if words.size != 2 => fail line.error("{directive} takes one value")
     "$ORIGIN" => :origin(read_name(line, words[1], context))
     "$TTL" => :default_ttl(read_ttl(line, words[1]))
-    "$INCLUDE" | "$GENERATE" => {
+    "$GENERATE" => :start(source, context.origin)
+    "$INCLUDE" => {
       fail line.error("{directive} could hide records of the subdomain, so write them out first")
     }
     else => fail line.error("{directive} isn't a known directive")

@@ -2,12 +2,12 @@ import ./lines { ZoneError }
 
 // Each record in full, read with the origin org.
 fn resolved(file: Str) -> List<Text> {
-  records_in(read(file, names.parse("org.", none)))
+  records_in(read(file, names.parse("org.", none), expansions.gather(file)))
     .map(record => record.spell(none).utf8_lossy().replace("\t", " "))
 }
 
 fn lifetimes_in(file: Str) -> List<Ttl> {
-  records_in(read(file, Name.root())).map(record => record.ttl)
+  records_in(read(file, Name.root(), expansions.gather(file))).map(record => record.ttl)
 }
 
 test "an indented record keeps the last owner, even past a new origin" {
@@ -26,6 +26,15 @@ test "a lifetime comes from $TTL, or else from the record above" {
 test "an SOA record with nothing to inherit sets the default from its last field" {
   expect lifetimes_in("@ SOA a b 1 2 3 4 1m\na 5 TXT x\nb TXT x") == [60, 5, 60]
   expect lifetimes_in("@ 9 SOA a b 1 2 3 4 1m\na 5 TXT x\nb TXT x") == [9, 5, 5]
+}
+
+test "generated records pass on their lifetime, but not their owner" {
+  expect resolved("a 5 TXT x\n$generate 1-2 b$ 6 CNAME c$\n TXT y") == [
+    "a.org. 5 IN TXT x",
+    "b1.org. 6 IN CNAME c1.org.",
+    "b2.org. 6 IN CNAME c2.org.",
+    "a.org. 6 IN TXT y",
+  ]
 }
 
 test "an owner may look like a lifetime, a class or a type" {
@@ -74,7 +83,13 @@ test "the origin is added to the names in a record's data, and to nothing else" 
 test "a line that can't be understood is refused, with its number and the reason" {
   (line, reason) = each(
     ("$INCLUDE more", "could hide records"),
-    ("$GENERATE 1-9 h$ A 192.0.2.$", "could hide records"),
+    ("$GENERATE 9-1 h$ 5 A 192.0.2.$", "isn't START-STOP"),
+    ("$GENERATE 250-260 h$ 5 A 192.0.2.$", "192.0.2.256 isn't an address"),
+    (`$GENERATE 1-2 h$ 5 TXT "( a"`, "never closed"),
+    (`$GENERATE 1-2 h$ 5 TXT "\"a"`, "isn't closed"),
+    (`$GENERATE 1-2 h$ 5 TXT ""`, "has no data"),
+    ("$GENERATE 1-2 h$ CH TXT", "nor the class IN"),
+    ("$GENERATE 0-2147483647 h$ 5 TXT x", "only 1,000,000 lines"),
     ("$ORIGIN", "takes one value"),
     ("$TLL 5", "isn't a known directive"),
     (" 5 TXT x", "has no name"),

@@ -3,6 +3,7 @@ import ./comments { loses_none }
 import ./delegation { Request }
 import ./division { has_glue }
 import ./layout
+import ./lines { Place }
 import ./names { Name }
 import ./reader { Comment, Entry }
 import ./records { Record, belongs_to }
@@ -16,7 +17,8 @@ pub type ZoneFile {
   pub readonly comments: List<Comment>,
 }
 
-pub data Files { parent: ZoneFile, child: ZoneFile }
+// `written_out` is the directives that the parent no longer has.
+pub data Files { parent: ZoneFile, child: ZoneFile, written_out: List<Place> }
 
 // `origin` applies until the first $ORIGIN, in the original and in the new parent.
 pub fn split(entries: [Entry], origin: Name?, request: Request) -> Files {
@@ -92,7 +94,13 @@ pub fn split(entries: [Entry], origin: Name?, request: Request) -> Files {
     panic("a new file doesn't read back with the comments that it should hold")
   }
 
-  Files { parent, child }
+  written_out = entries.filter_map(entry => if entry.meaning is :start(source, _) {
+    source.place
+  } else {
+    none
+  })
+
+  Files { parent, child, written_out }
 }
 
 fn read_back(take text: List<u8>, origin: Name?) -> ZoneFile {

@@ -1,7 +1,12 @@
+import ./expansions
 import ./helpers { name, request_for, server }
 
 fn split_org(file: [u8]) -> Files {
-  split(reader.read(file, name("org")), name("org"), request_for([server("a.net")]))
+  split(
+    reader.read(file, name("org"), expansions.gather(file)),
+    name("org"),
+    request_for([server("a.net")]),
+  )
 }
 
 test "a record that inherited its lifetime from one that moved keeps it" {
@@ -85,6 +90,33 @@ test "Windows line endings and bytes that aren't UTF-8 are kept" {
   files = split_org(concat(["@ 60 SOA ns admin 1 2 3 4 5\r\nproj TXT ", latin]))
   expect files.child.text.ends_with(latin)
   expect not (files.parent.text + files.child.text).replace("\r\n", "").has('\n')
+}
+
+test "a $GENERATE line whose records move is written out, apart from its comments" {
+  files = split_org("""
+    @ 60 SOA ns admin 1 2 3 4 5
+    www TXT a
+    ; above
+    $GENERATE 1-2 h$.proj CNAME www$ ; beside
+     TXT b
+    """)
+  expect files.written_out.map(place => place.line) == [4]
+  expect files.parent.text.utf8_lossy() == """
+    @ 60 SOA ns admin 1 2 3 4 5
+    www TXT a
+
+    ; above
+    ; beside
+
+    ; proj.org. is delegated to its own name servers
+    proj\t60\tIN\tNS\ta.net.
+
+    www TXT b
+
+    """
+  expect files.child.text.ends_with(
+    "\n\n; above\n; beside\nh1      CNAME www1.org.\nh2      CNAME www2.org.\n"
+  )
 }
 
 // Parts of lines that are valid but unusual. The model's zones are tidier than these.

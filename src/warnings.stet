@@ -33,6 +33,11 @@ pub fn about(parent: [Record], request: Request) -> List<Text> {
   warnings
 }
 
+// `place` is the FILE:LINE of an $INCLUDE or $GENERATE line.
+pub fn written_out(place: Str) -> Text {
+  "{place}: this line is written out, so later edits to a file that it includes won't take effect"
+}
+
 // Whether the record is the server's address, or delegates a zone that may have it.
 fn leads_to(record: Record, server: Name, apex: Name) -> Bool {
   (record.is_address() and record.owner == server)

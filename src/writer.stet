@@ -36,6 +36,7 @@ pub fn Writer.add_record(edit self, record: Record) {
 }
 
 pub fn Writer.set_origin(edit self, origin: Name) {
+  if @context.origin == origin { return }
   @add_line("$ORIGIN {origin}")
   @context.advance(:origin(origin))
 }
