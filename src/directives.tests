@@ -1,5 +1,5 @@
 // Runs the real main on zones that use $INCLUDE and $GENERATE.
-import server/scenarios { CommandResult, run_command }
+import server/scenarios { CommandResult, run_command, write_file }
 import ./main
 
 // Five lines, so what follows is on the sixth.
@@ -42,5 +42,78 @@ test "records prints what $GENERATE makes" with scenarios {
       list8.example.org. 3600 IN MX 8 mx011.example.org.
       price.example.org. 3600 IN TXT "$0B each"
       """
+  })
+}
+
+test "an included file has its own owner and origin, but shares lifetimes" with scenarios {
+  zone = top + """
+    $INCLUDE "parts/site.inc" docs
+     TXT "back"
+    www A 192.0.2.80
+    $INCLUDE parts/mx.inc wiki.example.org.
+
+    """
+  site = """
+     AAAA 2001:db8::1
+    $TTL 5m
+    @ A 192.0.2.10
+    $INCLUDE parts/mx.inc
+    $ORIGIN old
+    v1 CNAME docs.example.org.
+    """
+  with_files(
+    [
+      ("zones/org.zone", zone),
+      ("zones/parts/site.inc", site),
+      ("zones/parts/mx.inc", "@ MX 10 mail\n"),
+    ],
+    () => {
+      expect records("zones/org.zone --directory zones") == """
+        {top_records}
+        ns1.example.org. 3600 IN AAAA 2001:db8::1
+        docs.example.org. 300 IN A 192.0.2.10
+        docs.example.org. 300 IN MX 10 mail.docs.example.org.
+        v1.old.docs.example.org. 300 IN CNAME docs.example.org.
+        ns1.example.org. 300 IN TXT "back"
+        www.example.org. 300 IN A 192.0.2.80
+        wiki.example.org. 300 IN MX 10 mail.wiki.example.org.
+        """
+    },
+  )
+}
+
+test "a failure is reported at its own file and line" with scenarios {
+  (line, exit_code, message) = each(
+    ("$INCLUDE a.inc", 1, "a file can't be included within itself"),
+    ("$INCLUDE ./b.inc other", 1, "a file can't be included within itself"),
+    ("$INCLUDE org.zone", 1, "a file can't be included within itself"),
+    ("$INCLUDE missing", 2, "zones/missing: no such file or folder"),
+    ("$INCLUDE empty a..b", 1, "the name a..b has an empty label"),
+    ("c A ::1", 1, "::1 isn't an address for an A record"),
+    ("c TXT (", 1, "a ( is never closed"),
+    ("$INCLUDE (", 1, "a ( is never closed"),
+    ("$GENERATE 1-2 c A $", 1, "1 isn't an address for an A record"),
+    (`$GENERATE 1-2 c TXT "("`, 1, "a ( is never closed"),
+    (`$GENERATE 1-2 c TXT ${-2}`, 1, `${-2} gives a sum below zero`),
+  )
+  with_files(
+    [
+      ("zones/org.zone", top + "$INCLUDE a.inc\n"),
+      ("zones/a.inc", "$INCLUDE b.inc\n"),
+      ("zones/empty", ""),
+    ],
+    () => {
+      write_file("zones/b.inc", "b A 192.0.2.2\n{line}\n")
+      expect run_command("records zones/org.zone --directory zones")
+        == CommandResult { exit_code, stderr: "zonesplit: zones/b.inc:2: {message}\n" }
+    },
+  )
+}
+
+test "a file outside the folder is refused" with scenarios {
+  zone = top + "$INCLUDE ../zones-private/key.inc\n"
+  with_files([("zones/org.zone", zone), ("zones-private/key.inc", `key TXT "secret"`)], () => {
+    outcome = run_command("records zones/org.zone --directory zones")
+    expect outcome.exit_code == 1 and outcome.stdout == "" and outcome.stderr.contains("org.zone:6")
   })
 }

@@ -1,58 +1,145 @@
-// Gathers the text that each $GENERATE line stands for, before any record is read. That text
-// doesn't depend on where the line is, so it serves for the new parent too.
+// Gathers the text that each $INCLUDE and $GENERATE line stands for, before any record is read.
+// That text doesn't depend on where the line is, so it serves for the new parent too.
+import io
+import ./directory { FileId, Included, Outside }
 import ./generator { Generator }
-import ./lines { Line, Place, ZoneError }
+import ./lines { Line, Place, ZoneError, unquote }
 
 const max_lines = 1_000_000
 
-// What a directive yields.
-pub data Expansion { text: List<u8> }
+// What a directive yields. `file` is none for a $GENERATE.
+pub data Expansion { file: Text?, text: List<u8> }
 
-pub type Expansions { by_words: Map<List<u8>, Expansion> = Map() }
+pub type Expansions { by_words: Map<List<u8>, Gathered> = Map() }
 
 pub const empty = Expansions {}
 
 pub fn Expansions.of_line(self, line: Line) -> read Expansion? {
   from self
 
-  @by_words.get(words_of(line))
+  (try @by_words.get(words_of(line))).expansion
 }
 
-pub fn gather(zone: [u8]) -> Expansions {
-  var found = Expansions {}, line_count = 0
-  for directive in directives_in(zone) {
-    line_count += directive.generator.line_count()
-    if line_count > max_lines {
-      fail directive.place.error(
-        "$INCLUDE and $GENERATE may yield only {max_lines.with_commas()} lines in all"
-      )
-    }
+// An included file couldn't be read.
+pub data Unreadable { mistake: ZoneError }
 
-    found.by_words[directive.words] = Expansion { text: directive.generator.text() }
+// There's no folder to include a file from.
+pub data NoDirectory {}
+
+type Directive { words: List<u8>, place: Place, kind: Kind }
+type Kind = include(file: List<u8>) | generate(Generator)
+
+type Gathered { expansion: Expansion, id: FileId?, line_count: Int, inner: List<Directive> }
+
+type Visit = enter(Directive) | leave(FileId)
+
+// `read_file` is given each FILE, and `zone_id` is the zone's own file.
+pub fn gather(
+  zone: [u8],
+  zone_id: FileId?,
+  read_file: fn([u8]) -> Included fails NoDirectory | Outside | io.Error,
+) -> Expansions {
+  var found = Expansions {}, open = Set<FileId>(), lines_left = max_lines
+  if zone_id is some(id) { open.add(id) }
+  var visits = directives_in(zone, none).reversed().map(directive => Visit.enter(directive))
+  while visits.pop() is some(visit) {
+    match visit {
+      :leave(id) => open.swap_remove(id)
+      :enter(directive) => {
+        if not found.by_words.has(directive.words) {
+          found.by_words[directive.words] = expand(directive, lines_left, read_file)
+        }
+
+        gathered = found.by_words[directive.words]
+        if gathered.id is some(id) {
+          if open.has(id) {
+            fail directive.place.error("a file can't be included within itself")
+          }
+
+          open.add(id)
+          visits.push(:leave(id))
+        }
+
+        check_room(directive, gathered.line_count, lines_left)
+        lines_left -= gathered.line_count
+        for inner in reverse gathered.inner { visits.push(:enter(inner)) }
+      }
+    }
   }
 
   found
 }
 
-type Directive { words: List<u8>, place: Place, generator: Generator }
+fn check_room(directive: Directive, line_count: Int, lines_left: Int) {
+  if line_count > lines_left {
+    fail directive.place.error(
+      "$INCLUDE and $GENERATE may yield only {max_lines.with_commas()} lines in all"
+    )
+  }
+}
+
+// It makes sure of the room first, so that nothing huge is generated or cut into lines.
+fn expand(
+  directive: Directive,
+  lines_left: Int,
+  read_file: fn([u8]) -> Included fails NoDirectory | Outside | io.Error,
+) -> Gathered {
+  match directive.kind {
+    :generate(generator) => {
+      line_count = generator.line_count()
+      check_room(directive, line_count, lines_left)
+      expansion = Expansion { file: none, text: generator.text() }
+      Gathered { expansion, id: none, line_count, inner: [] }
+    }
+    :include(file) => {
+      place = directive.place
+      Included { name, id, text } = read_file(file) catch e {
+        match e {
+          NoDirectory(_) => fail place.error("$INCLUDE needs --directory, the folder of its file")
+          Outside(_) =>
+            fail place.error("{file.utf8_lossy()} isn't inside --directory, as it was given")
+          io.Error(cause) => fail Unreadable { mistake: place.error(cause.unquoted()) }
+        }
+      }
+
+      line_count = lines.count(text)
+      check_room(directive, line_count, lines_left)
+      inner = directives_in(text, name) catch e { fail e.in_file(name) }
+      Gathered { expansion: Expansion { file: name, text }, id, line_count, inner }
+    }
+  }
+}
 
 fn words_of(line: Line) -> List<u8> { line.words.map(word => word.text).join(" ") }
 
-fn directives_in(text: [u8]) -> List<Directive> {
+fn directives_in(text: [u8], file: Text?) -> List<Directive> {
   // Most files have none, and needn't be cut into lines twice.
-  if not text.split('$').any(after => after.first_items(8).equals_no_case_ascii("GENERATE")) {
-    return []
-  }
+  if not text.split('$').any(may_name_directive) { return [] }
 
   var directives = List<Directive>()
   for line in lines.read(text) {
-    if line.words.is_empty() or not line.words[0].text.equals_no_case_ascii("$GENERATE") {
-      continue
-    }
-
-    place = Place { line: line.number }
-    directives.push(Directive { words: words_of(line), place, generator: generator.parse(line) })
+    kind = read_kind(line) else continue
+    directives.push(Directive {
+      words: words_of(line),
+      place: Place { file, line: line.number },
+      kind,
+    })
   }
 
   directives
+}
+
+fn may_name_directive(text: [u8]) -> Bool {
+  ["INCLUDE", "GENERATE"].any(name => text.first_items(name.size).equals_no_case_ascii(name))
+}
+
+fn read_kind(line: Line) -> Kind? {
+  first = (try line.words.first()).text
+  if first.equals_no_case_ascii("$GENERATE") { return :generate(generator.parse(line)) }
+  if not first.equals_no_case_ascii("$INCLUDE") { return none }
+  if line.words.size is not 2 | 3 or line.words[1].text == `""`.bytes {
+    fail line.error("$INCLUDE takes FILE [ORIGIN]")
+  }
+
+  :include(unquote(line.words[1].text))
 }

@@ -1,5 +1,7 @@
 import addr
 import ./delegation { Request, Server }
+import ./directory { FileId, Included }
+import ./expansions { Expansions, NoDirectory }
 import ./names { Name }
 import ./reader
 import ./records { Record }
@@ -13,6 +15,14 @@ pub fn name(text: Str) -> Name {
 
 pub fn zone_with(lines: Str) -> List<Record> {
   reader.records_in(reader.read(zone_top + lines, none))
+}
+
+// Gathers from these files, each a name and its text, with no disk.
+pub fn gathered(zone: [u8], files: [(Text, Text)] = []) -> Expansions {
+  expansions.gather(zone, none, name => {
+    at = files.find_where(file => file.0.bytes == name) else fail NoDirectory {}
+    Included { name: files[at].0, id: FileId { device: 0, inode: at }, text: files[at].1.bytes }
+  })
 }
 
 pub fn server(text: Str, addresses: [Text] = []) -> Server {

@@ -4,13 +4,19 @@ const blanks = ascii_set(" \t")
 const separators = ascii_set(" \t\r\n();")
 pub const byte_order_mark: [u8; 3] = [0xEF, 0xBB, 0xBF]
 
-// A mistake in a zone file.
-pub data ZoneError { line: Int, message: Text }
+// A mistake in a zone file. `file` is none if it's in the zone's own, and not an included one.
+pub data ZoneError { file: Text? = none, line: Int, message: Text }
+
+pub fn ZoneError.in_file(self, file: Text?) -> ZoneError { ZoneError { ..self, file } }
+
+pub fn ZoneError.place(self) -> Place { Place { file: @file, line: @line } }
 
 // Where a line is.
-pub data Place { line: Int }
+pub data Place { file: Text?, line: Int }
 
-pub fn Place.error(self, message: Str) -> ZoneError { ZoneError { line: @line, message } }
+pub fn Place.error(self, message: Str) -> ZoneError {
+  ZoneError { file: @file, line: @line, message }
+}
 
 // A word with its quotes and escapes, and its offset in its line's text.
 pub data Word { text: [u8], at: Size }
@@ -46,6 +52,11 @@ pub fn read(file: [u8]) -> List<Line> {
   }
 
   lines
+}
+
+// How many lines an editor would show, with no regard for parentheses.
+pub fn count(file: [u8]) -> Int {
+  file.count(byte => byte == '\n') + Int(not file.is_empty() and not file.ends_with("\n"))
 }
 
 // Reads lines that a directive made, which all take its number. They have no line endings.

@@ -4,10 +4,11 @@ import cli
 import io
 import system
 import ./delegation { Refusal, Request, Server }
+import ./directory
 import ./division { NoAddress }
-import ./expansions { Expansions }
+import ./expansions { Expansions, NoDirectory, Unreadable }
 import ./lifetimes { Ttl, ttl_help }
-import ./lines { ZoneError }
+import ./lines { Place, ZoneError }
 import ./names { Name }
 import ./outputs
 import ./reader
@@ -32,24 +33,29 @@ type Command =
   | records(zone: cli.File, Records)  // print each record with its full names and its lifetime
 
 data Split {
-  servers: List<Text>,  // a new name server, or NAME=ADDRESS,... for one that the zone lacks
-  parent: cli.File,     // the new file for what stays
-  child: cli.File,      // the new file for the subdomain
-  origin: Text?,        // the zone's name, if the file doesn't begin with $ORIGIN
-  ttl: Text?,           // the lifetime of the new NS and address records
+  servers: List<Text>,   // a new name server, or NAME=ADDRESS,... for one that the zone lacks
+  parent: cli.File,      // the new file for what stays
+  child: cli.File,       // the new file for the subdomain
+  origin: Text?,         // the zone's name, if the file doesn't begin with $ORIGIN
+  directory: cli.File?,  // the folder that $INCLUDE's files are in
+  ttl: Text?,            // the lifetime of the new NS and address records
 } where servers.size > 0, "give at least one --ns"
 
 data Records {
-  origin: Text?,  // the zone's name, if the file doesn't begin with $ORIGIN
+  origin: Text?,         // the zone's name, if the file doesn't begin with $ORIGIN
+  directory: cli.File?,  // the folder that $INCLUDE's files are in
 }
 
 Command is cli.Cli
 
 Split is cli.Cli {
-  servers as "--ns NAME", origin as "--origin NAME", ttl as "--ttl TIME"
+  servers as "--ns NAME",
+  origin as "--origin NAME",
+  directory as "--directory DIR",
+  ttl as "--ttl TIME"
 }
 
-Records is cli.Cli { origin as "--origin NAME" }
+Records is cli.Cli { origin as "--origin NAME", directory as "--directory DIR" }
 
 table Cause    | exit_code: u8 {
   refused      | 1
@@ -95,7 +101,7 @@ fn split(zone: cli.File, subdomain: Str, options: Split) {
   }
 
   file = read_zone(zone)
-  yields = gather(zone, file)
+  yields = gather(zone, file, options.directory)
   entries = reader.read(file, origin, yields) catch e { fail mistake_in(zone, e) }
   files = splitter.split(entries, origin, request) catch e {
     fail match e {
@@ -115,7 +121,7 @@ fn split(zone: cli.File, subdomain: Str, options: Split) {
     fail not_written(e)
   }
 
-  written_out = files.written_out.map(place => warnings.written_out("{zone}:{place.line}"))
+  written_out = files.written_out.map(place => warnings.written_out(spell_place(zone, place)))
   for warning in written_out + warnings.about(files.parent.records, request) {
     io.print_error("zonesplit: warning: {warning}")
   }
@@ -132,7 +138,7 @@ fn split(zone: cli.File, subdomain: Str, options: Split) {
 fn print_records(zone: cli.File, options: Records) {
   origin = options.origin.map(read_name)
   file = read_zone(zone)
-  yields = gather(zone, file)
+  yields = gather(zone, file, options.directory)
   entries = reader.read(file, origin, yields) catch e { fail mistake_in(zone, e) }
   io.with_stdout(add => {
     for record in reader.records_in(entries) { add(record.spell(none) + ['\n']) }
@@ -169,13 +175,29 @@ fn read_zone(zone: cli.File) -> List<u8> {
   io.read(zone.path()) catch e { fail bad_argument(e.unquoted()) }
 }
 
-fn gather(zone: cli.File, file: [u8]) -> Expansions {
-  expansions.gather(file) catch e { fail mistake_in(zone, e) }
+fn gather(zone: cli.File, text: [u8], folder: cli.File?) -> Expansions {
+  // Only a file in the folder could be the zone again.
+  stat = if folder is none {
+    none
+  } else {
+    io.stat(zone.path()) catch e { fail bad_argument(e.unquoted()) }
+  }
+
+  expansions.gather(text, stat.map(directory.id_of), file => {
+    directory.read(folder else fail NoDirectory {}, file)
+  }) catch e {
+    fail match e {
+      ZoneError(mistake) => mistake_in(zone, mistake)
+      Unreadable { mistake } => bad_argument(mistake_in(zone, mistake).message)
+    }
+  }
 }
 
 fn mistake_in(zone: cli.File, error: ZoneError) -> Failure {
-  refused("{zone}:{error.line}: {error.message}")
+  refused("{spell_place(zone, error.place())}: {error.message}")
 }
+
+fn spell_place(zone: cli.File, place: Place) -> Text { "{place.file else "{zone}"}:{place.line}" }
 
 fn refused(message: Str) -> Failure { Failure { cause: :refused, message } }
 

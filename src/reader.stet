@@ -65,12 +65,13 @@ pub fn Context.advance(edit self, meaning: Meaning) {
 }
 
 // The zone, or what a directive yields, while it's being read.
-type Unread { id: Int, reversed_lines: List<Line>, outer_origin: Name? }
+type Unread { id: Int, file: Text?, reversed_lines: List<Line>, outer_origin: Name? }
 
-// `origin` applies until the file's first $ORIGIN. `yields` has to cover its $GENERATE lines.
+// `origin` applies until the file's first $ORIGIN. `yields` has to cover its $INCLUDE and $GENERATE
+// lines.
 pub fn read(file: [u8], origin: Name?, yields: Expansions = expansions.empty) -> List<Entry> {
   var entries = List<Entry>(), context = Context { origin }, next_id = zone_id + 1
-  var open: List<Unread> = [unread(zone_id, lines.read(file), origin)]
+  var open: List<Unread> = [unread(zone_id, none, lines.read(file), origin)]
   loop {
     edit current = open[open.size - 1]
     source_id = current.id
@@ -83,12 +84,12 @@ pub fn read(file: [u8], origin: Name?, yields: Expansions = expansions.empty) ->
       continue
     }
 
-    meaning = read_line(line, context, Source { id: next_id, place: Place { line: line.number } })
+    meaning = read_line(line, context, next_id, current.file) catch e {
+      fail e.in_file(current.file)
+    }
+
     if meaning is :start(source, _) {
-      expansion = yields.of_line(line) else fail line.error("what the line yields wasn't gathered")
-      open.push(
-        unread(source.id, lines.read_generated(expansion.text, line.number), context.origin)
-      )
+      open.push(begin(source, line, yields, context.origin))
       next_id += 1
     }
 
@@ -97,9 +98,26 @@ pub fn read(file: [u8], origin: Name?, yields: Expansions = expansions.empty) ->
   }
 }
 
-fn unread(id: Int, take lines: List<Line>, take outer_origin: Name?) -> Unread {
+fn begin(source: Source, line: Line, yields: Expansions, outer_origin: Name?) -> Unread {
+  from yields
+
+  place = source.place
+  expansion = yields.of_line(line) else fail place.error("what the line yields wasn't gathered")
+  file = expansion.file else place.file
+  found = (if expansion.file is none {
+    lines.read_generated(expansion.text, place.line)
+  } else {
+    lines.read(expansion.text)
+  }) catch e {
+    fail e.in_file(file)
+  }
+
+  unread(source.id, file, found, outer_origin)
+}
+
+fn unread(id: Int, take file: Text?, take lines: List<Line>, take outer_origin: Name?) -> Unread {
   lines.reverse()
-  Unread { id, reversed_lines: lines, outer_origin }
+  Unread { id, file, reversed_lines: lines, outer_origin }
 }
 
 pub fn records_in(entries: [Entry]) -> List<Record> {
@@ -122,11 +140,15 @@ pub spec fn comments_of(entries: [Entry]) -> [Comment] {
   entries.flat_map(entry => entry.line.comments.map(comment => copy comment))
 }
 
-// `source` is what the line would start, if it yields others.
-fn read_line(line: Line, context: Context, source: Source) -> Meaning {
+// `next_id` and `file` are for a line that yields others.
+fn read_line(line: Line, context: Context, next_id: Int, file: Text?) -> Meaning {
   words = line.words.map(word => word.text)
   if words.is_empty() { return :nothing }
-  if words[0].starts_with("$") { return read_directive(line, words, context, source) }
+  if words[0].starts_with("$") {
+    source = Source { id: next_id, place: Place { file, line: line.number } }
+    return read_directive(line, words, context, source)
+  }
+
   read_record(line, words, context)
 }
 
@@ -136,10 +158,8 @@ fn read_directive(line: Line, words: [[u8]], context: Context, source: Source) -
     "$ORIGIN" | "$TTL" if words.size != 2 => fail line.error("{directive} takes one value")
     "$ORIGIN" => :origin(read_name(line, words[1], context))
     "$TTL" => :default_ttl(read_ttl(line, words[1]))
-    "$GENERATE" => :start(source, context.origin)
-    "$INCLUDE" => {
-      fail line.error("{directive} could hide records of the subdomain, so write them out first")
-    }
+    "$INCLUDE" if words.size == 3 => :start(source, read_name(line, words[2], context))
+    "$INCLUDE" | "$GENERATE" => :start(source, context.origin)
     else => fail line.error("{directive} isn't a known directive")
   }
 }

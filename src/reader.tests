@@ -1,13 +1,14 @@
+import ./helpers { gathered }
 import ./lines { ZoneError }
 
 // Each record in full, read with the origin org.
 fn resolved(file: Str) -> List<Text> {
-  records_in(read(file, names.parse("org.", none), expansions.gather(file)))
+  records_in(read(file, names.parse("org.", none), gathered(file)))
     .map(record => record.spell(none).utf8_lossy().replace("\t", " "))
 }
 
 fn lifetimes_in(file: Str) -> List<Ttl> {
-  records_in(read(file, Name.root(), expansions.gather(file))).map(record => record.ttl)
+  records_in(read(file, Name.root(), gathered(file))).map(record => record.ttl)
 }
 
 test "an indented record keeps the last owner, even past a new origin" {
@@ -82,7 +83,10 @@ test "the origin is added to the names in a record's data, and to nothing else" 
 
 test "a line that can't be understood is refused, with its number and the reason" {
   (line, reason) = each(
-    ("$INCLUDE more", "could hide records"),
+    ("$INCLUDE more", "needs --directory"),
+    ("$INCLUDE", "takes FILE [ORIGIN]"),
+    (`$INCLUDE ""`, "takes FILE [ORIGIN]"),
+    ("$INCLUDE a b c", "takes FILE [ORIGIN]"),
     ("$GENERATE 9-1 h$ 5 A 192.0.2.$", "isn't START-STOP"),
     ("$GENERATE 250-260 h$ 5 A 192.0.2.$", "192.0.2.256 isn't an address"),
     (`$GENERATE 1-2 h$ 5 TXT "( a"`, "never closed"),

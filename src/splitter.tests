@@ -1,12 +1,7 @@
-import ./expansions
-import ./helpers { name, request_for, server }
+import ./helpers { gathered, name, request_for, server }
 
 fn split_org(file: [u8]) -> Files {
-  split(
-    reader.read(file, name("org"), expansions.gather(file)),
-    name("org"),
-    request_for([server("a.net")]),
-  )
+  split(reader.read(file, name("org"), gathered(file)), name("org"), request_for([server("a.net")]))
 }
 
 test "a record that inherited its lifetime from one that moved keeps it" {
