@@ -1,6 +1,7 @@
 // Decides which comments go in which file, so that the layout can be checked against it.
 import ./blocks { group, lines_of }
 import ./division { Boundary }
+import ./flattening { Flattened }
 import ./names { Name }
 import ./reader { Comment, Entry, comments_in, comments_of }
 
@@ -12,7 +13,8 @@ pub fn delegation_note(subdomain: Name) -> Comment {
   "; {subdomain} is delegated to its own name servers".into_bytes()
 }
 
-pub fn divide(entries: [Entry], boundary: Boundary) -> Shares {
+// The parent's share includes the comments of the files that it still includes.
+pub fn divide(entries: [Entry], boundary: Boundary, flattened: Flattened) -> Shares {
   claim loses_none(comments_of(entries), result.parent, result.child)
 
   (blocks, tail) = group(entries)
@@ -29,7 +31,9 @@ pub fn divide(entries: [Entry], boundary: Boundary) -> Shares {
     parent.extend(loose)
     if at == first_moved { parent.push(delegation_note(boundary.subdomain)) }
     if boundary.is_in_parent(block.record) { parent.extend(own) }
-    if boundary.is_in_child(block.record) { child.extend(loose + own) }
+    if boundary.is_in_child(block.record) {
+      child.extend(comments_in(block.lead_in.filter(entry => not flattened.hides(entry))) + own)
+    }
   }
 
   Shares { parent: parent + comments_in(tail), child }

@@ -1,5 +1,5 @@
 // Runs the real main on zones that use $INCLUDE and $GENERATE.
-import server/scenarios { CommandResult, run_command, write_file }
+import server/scenarios { CommandResult, read_file, run_command, write_file }
 import ./main
 
 // Five lines, so what follows is on the sixth.
@@ -115,5 +115,80 @@ test "a file outside the folder is refused" with scenarios {
   with_files([("zones/org.zone", zone), ("zones-private/key.inc", `key TXT "secret"`)], () => {
     outcome = run_command("records zones/org.zone --directory zones")
     expect outcome.exit_code == 1 and outcome.stdout == "" and outcome.stderr.contains("org.zone:6")
+  })
+}
+
+const split_proj = "split zones/org.zone proj.example.org --parent p --child c --directory zones"
+
+test "a split writes out just the lines whose records move" with scenarios {
+  zone = top + """
+    $INCLUDE keys/dkim.inc ; rotated monthly
+    $INCLUDE hosts.inc
+    $GENERATE 1-2 runner$.proj A 198.51.100.$
+    $GENERATE 1-2 mirror$ A 203.0.113.$
+    www A 192.0.2.80
+
+    """
+  keys = "mail._domainkey TXT \"v=DKIM1; p=AAAA\"\n"
+  hosts = """
+    $TTL 5m
+    myproj A 192.0.2.9
+    ns.proj A 192.0.2.53 ; the project's own
+    $ORIGIN proj.example.org.
+    www CNAME runner1
+
+    """
+  with_files(
+    [("zones/org.zone", zone), ("zones/keys/dkim.inc", keys), ("zones/hosts.inc", hosts)],
+    () => {
+      warning =
+        "this line is written out, so later edits to any included file won't take effect there"
+      expect run_command("{split_proj} --ns ns.proj.example.org") == CommandResult {
+        stdout: "c: 6 records\np: 10 records\nThe parent's serial number is unchanged. Raise it before you publish.\n",
+        stderr: [7, 8]
+          .map(line => "zonesplit: warning: zones/org.zone:{line}: {warning}\n")
+          .join(""),
+      }
+
+      expect records("c") == """
+        proj.example.org. 3600 IN SOA ns.proj.example.org. hostmaster.example.org. 7 2h 15m 2w 5m
+        proj.example.org. 3600 IN NS ns.proj.example.org.
+        ns.proj.example.org. 300 IN A 192.0.2.53
+        www.proj.example.org. 300 IN CNAME runner1.proj.example.org.
+        runner1.proj.example.org. 300 IN A 198.51.100.1
+        runner2.proj.example.org. 300 IN A 198.51.100.2
+        """
+      expect records("p --directory zones") == """
+        {top_records}
+        mail._domainkey.example.org. 3600 IN TXT "v=DKIM1; p=AAAA"
+        myproj.example.org. 300 IN A 192.0.2.9
+        proj.example.org. 3600 IN NS ns.proj.example.org.
+        ns.proj.example.org. 300 IN A 192.0.2.53
+        mirror1.example.org. 300 IN A 203.0.113.1
+        mirror2.example.org. 300 IN A 203.0.113.2
+        www.example.org. 300 IN A 192.0.2.80
+        """
+      expect run_command("records p") == CommandResult {
+        exit_code: 1,
+        stderr: "zonesplit: p:6: $INCLUDE needs --directory, the folder of its file\n",
+      }
+
+      expect read_file("zones/keys/dkim.inc") == keys and read_file("zones/hosts.inc") == hosts
+    },
+  )
+}
+
+test "refusals, warnings and kept addresses take in a file that stays included" with scenarios {
+  (included, exit_code, message) = each(
+    ("proj NS b.net.", 1, "is already delegated"),
+    ("other NS none.proj", 1, "none.proj.example.org. is inside the subdomain, and has no address"),
+    ("proj DS 1 13 2 AB", 0, "has a DS record"),
+    ("other NS ns.proj", 0, "p: 6 records"),
+  )
+  zone = top + "$INCLUDE k\nns.proj A 192.0.2.53\n"
+  with_files([("zones/org.zone", zone), ("zones/k", included)], () => {
+    outcome = run_command("{split_proj} --ns a.net")
+    expect outcome.exit_code == exit_code and (outcome.stderr + outcome.stdout).contains(message)
+    expect (read_file("p") is some(parent) and parent.contains("$INCLUDE k\n")) == (exit_code == 0)
   })
 }

@@ -3,6 +3,7 @@ import ./blocks { Block, begins_with_indented_comment, group }
 import ./comments { delegation_note }
 import ./delegation { Delegation }
 import ./division { Boundary }
+import ./flattening { Flattened }
 import ./lines { Line }
 import ./names { Name }
 import ./reader { Entry }
@@ -14,25 +15,28 @@ pub fn parent_file(
   origin: Name?,
   new: Delegation,
   boundary: Boundary,
+  flattened: Flattened,
 ) -> List<u8> {
   (blocks, tail) = group(entries)
   first_moved = blocks.find_where(block => boundary.is_in_child(block.record))
   var writer = Writer(origin, newline_of(entries)), follows_gap = false
   for at, block in blocks {
-    copy_loose_lines(edit writer, block.lead_in, follows_gap)
+    copy_loose_lines(edit writer, block.lead_in, follows_gap, flattened)
     if at == first_moved { add_delegation(edit writer, new) }
 
     stays = boundary.is_in_parent(block.record)
     if stays {
       has_new_neighbor = follows_gap and block.lead_in.is_empty()
       if has_new_neighbor and begins_with_indented_comment(block.own) { writer.end_paragraph() }
-      for entry in block.own { writer.copy_entry(entry) }
+      for entry in block.own {
+        if flattened.hides(entry) { writer.pass_over(entry) } else { writer.copy_entry(entry) }
+      }
     }
 
     follows_gap = not stays
   }
 
-  copy_loose_lines(edit writer, tail, follows_gap)
+  copy_loose_lines(edit writer, tail, follows_gap, flattened)
   writer.text
 }
 
@@ -42,18 +46,28 @@ fn add_delegation(edit writer: Writer, new: Delegation) {
 }
 
 // Where records have left a gap, the blank lines that were between them become one.
-fn copy_loose_lines(edit writer: Writer, entries: [Entry], follows_gap: Bool) {
+fn copy_loose_lines(
+  edit writer: Writer,
+  entries: [Entry],
+  follows_gap: Bool,
+  flattened: Flattened,
+) {
   if follows_gap and begins_with_indented_comment(entries) { writer.end_paragraph() }
 
   // Without their directive, these comments would seem to be about the record above.
-  if entries.first_where(entry => not entry.line.is_comment())?.meaning is some(:start(_, _)) {
+  next = entries.first_where(entry => not entry.line.is_comment())
+  if next is some(entry) and entry.meaning is :start(_, _) and flattened.has_edge_at(entry) {
     writer.end_paragraph()
   }
 
+  var has_gap = follows_gap
   for entry in entries {
-    if entry.meaning is :start(_, origin) | :end(origin) {
+    if flattened.hides(entry) {
+      writer.pass_over(entry)
+    } else if flattened.has_edge_at(entry) and entry.meaning is :start(_, origin) | :end(origin) {
       mark_edge(edit writer, entry.line, origin)
-    } else if follows_gap and entry.line.is_blank() {
+      has_gap = true
+    } else if has_gap and entry.line.is_blank() {
       writer.end_paragraph()
     } else {
       writer.copy_entry(entry)
@@ -70,7 +84,12 @@ fn mark_edge(edit writer: Writer, line: Line, origin: Name?) {
 }
 
 // A whole zone for the subdomain, which states its own origin.
-pub fn child_file(entries: [Entry], new: Delegation, boundary: Boundary) -> List<u8> {
+pub fn child_file(
+  entries: [Entry],
+  new: Delegation,
+  boundary: Boundary,
+  flattened: Flattened,
+) -> List<u8> {
   var writer = Writer(none, newline_of(entries))
   writer.set_origin(new.subdomain)
   writer.set_default_ttl(new.soa.ttl)
@@ -88,7 +107,7 @@ pub fn child_file(entries: [Entry], new: Delegation, boundary: Boundary) -> List
         writer.end_paragraph()
       }
 
-      move_block(edit writer, block)
+      move_block(edit writer, block, flattened)
       follows_comment = block.ends_with_comment()
     }
 
@@ -99,10 +118,12 @@ pub fn child_file(entries: [Entry], new: Delegation, boundary: Boundary) -> List
 }
 
 // Loose comments may be about either zone, so both files get those that lead up to a moved record.
-fn move_block(edit writer: Writer, block: Block) {
+fn move_block(edit writer: Writer, block: Block, flattened: Flattened) {
+  lead_in = block.lead_in.filter(entry => not flattened.hides(entry))
+
   // The directive that parted them from the record above is gone, so a blank line does that.
-  if block.lead_in.any(entry => not entry.line.comments.is_empty()) { writer.end_paragraph() }
-  for entry in block.lead_in {
+  if lead_in.any(entry => not entry.line.comments.is_empty()) { writer.end_paragraph() }
+  for entry in lead_in {
     if entry.line.is_blank() { writer.end_paragraph() }
     for comment in entry.line.comments { writer.add_comment(comment) }
   }

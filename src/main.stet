@@ -22,7 +22,7 @@ claim never uses files except [files.read, io.save_new, io.sync, io.sync_parent]
 claim never uses io.save_new except [outputs.save_both]
 
 claim before outputs.save_both(_, parent_text, _, child_text) {
-  any splitter.split(_, _, _) returned files {
+  any splitter.split(_, _, _, _) returned files {
     parent_text == files.parent.text and child_text == files.child.text
   }
 }
@@ -103,7 +103,7 @@ fn split(zone: cli.File, subdomain: Str, options: Split) {
   file = read_zone(zone)
   yields = gather(zone, file, options.directory)
   entries = reader.read(file, origin, yields) catch e { fail mistake_in(zone, e) }
-  files = splitter.split(entries, origin, request) catch e {
+  files = splitter.split(entries, origin, request, yields) catch e {
     fail match e {
       Refusal { message } => refused(message)
       NoAddress { server } => refused(

@@ -42,6 +42,11 @@ pub fn Context.inherited_ttl(self, kind: Str, fields: [Field]) -> Ttl? {
   if kind == "SOA" and fields.last() is some(:literal(word)) { lifetimes.parse(word) } else { none }
 }
 
+// Whether the record's line would take another lifetime here, unless one were added to it.
+pub fn Context.needs_ttl(self, record: Record, states_ttl: Bool) -> Bool {
+  not states_ttl and @inherited_ttl(record.kind, record.fields) != record.ttl
+}
+
 pub fn Context.advance(edit self, meaning: Meaning) {
   match meaning {
     :origin(name) => @origin = name

@@ -2,6 +2,8 @@
 import ./comments { loses_none }
 import ./delegation { Request }
 import ./division { has_glue }
+import ./expansions { Expansions }
+import ./flattening
 import ./layout
 import ./lines { Place }
 import ./names { Name }
@@ -20,8 +22,14 @@ pub type ZoneFile {
 // `written_out` is the directives that the parent no longer has.
 pub data Files { parent: ZoneFile, child: ZoneFile, written_out: List<Place> }
 
-// `origin` applies until the first $ORIGIN, in the original and in the new parent.
-pub fn split(entries: [Entry], origin: Name?, request: Request) -> Files {
+// `origin` applies until the first $ORIGIN, in the original and in the new parent. `yields`
+// is what the entries were read with.
+pub fn split(
+  entries: [Entry],
+  origin: Name?,
+  request: Request,
+  yields: Expansions = expansions.empty,
+) -> Files {
   // A split is refused exactly when it couldn't work.
   claim succeeds
     == (rules.can_delegate(reader.records_in(entries), request)
@@ -81,30 +89,32 @@ pub fn split(entries: [Entry], origin: Name?, request: Request) -> Files {
   // The new SOA record isn't counted a second time, as a pointer or an address.
   prove not rules.is_added_to_both(new.soa, records, request)
 
-  parent = read_back(layout.parent_file(entries, origin, new, halves.boundary), origin)
-  child = read_back(layout.child_file(entries, new, halves.boundary), none)
+  flattened = flattening.choose(entries, origin, new, halves.boundary)
+  parent =
+    read_back(layout.parent_file(entries, origin, new, halves.boundary, flattened), origin, yields)
+
+  // With nothing gathered, a child that had an $INCLUDE or a $GENERATE couldn't be read.
+  child =
+    read_back(layout.child_file(entries, new, halves.boundary, flattened), none, expansions.empty)
 
   // The layout isn't proved, so each file has to read back as exactly its share.
   if parent.records != halves.parent or child.records != halves.child {
     panic("a new file doesn't read back as the records that it should hold")
   }
 
-  shares = comments.divide(entries, halves.boundary)
+  shares = comments.divide(entries, halves.boundary, flattened)
   if parent.comments != shares.parent or child.comments != shares.child {
     panic("a new file doesn't read back with the comments that it should hold")
   }
 
-  written_out = entries.filter_map(entry => if entry.meaning is :start(source, _) {
-    source.place
-  } else {
-    none
-  })
-
-  Files { parent, child, written_out }
+  Files { parent, child, written_out: flattened.distinct_places() }
 }
 
-fn read_back(take text: List<u8>, origin: Name?) -> ZoneFile {
-  entries = reader.read(text, origin) catch _ { panic("a new file isn't a valid zone file") }
+fn read_back(take text: List<u8>, origin: Name?, yields: Expansions) -> ZoneFile {
+  entries = reader.read(text, origin, yields) catch _ {
+    panic("a new file isn't a valid zone file")
+  }
+
   records = reader.records_in(entries)
   found = reader.comments_in(entries)
   ZoneFile { text, records, comments: found }

@@ -1,7 +1,8 @@
-import ./helpers { gathered, name, request_for, server }
+import ./helpers { gathered, name, request_for, server, shown }
 
-fn split_org(file: [u8]) -> Files {
-  split(reader.read(file, name("org"), gathered(file)), name("org"), request_for([server("a.net")]))
+fn split_org(file: [u8], included: [(Text, Text)] = []) -> Files {
+  yields = gathered(file, included)
+  split(reader.read(file, name("org"), yields), name("org"), request_for([server("a.net")]), yields)
 }
 
 test "a record that inherited its lifetime from one that moved keeps it" {
@@ -112,6 +113,82 @@ test "a $GENERATE line whose records move is written out, apart from its comment
   expect files.child.text.ends_with(
     "\n\n; above\n; beside\nh1      CNAME www1.org.\nh2      CNAME www2.org.\n"
   )
+}
+
+fn written_out(files: Files) -> List<Text> {
+  files.written_out.map(place => "{place.file else "zone"}:{place.line}")
+}
+
+test "a directive stays unless a record of its own moves or would change" {
+  (above, included, stays) = each(
+    ("proj TXT a", "www TXT b", true),
+    ("proj TXT a", "", true),
+    ("proj TXT a", "proj DS 1 13 2 AB", true),
+    ("proj TXT a", "www TXT b\nx.proj TXT c", false),
+    ("@ NS ns.proj", "ns.proj A 192.0.2.1", false),
+    ("proj 7 TXT a", "www TXT b", false),
+    ("proj 7 TXT a", "www 7 TXT b\nmail TXT c", true),
+    ("proj 7 TXT a", "$TTL 7\nwww TXT b", true),
+    ("proj 7 TXT a\nwww TXT b", " TXT c", true),
+    ("proj TXT a", " DS 1 13 2 AB", true),
+    ("x.proj TXT a\nproj TXT a\ny.proj TXT b\nproj TXT c", " DS 1 13 2 AB", true),
+    ("proj TXT a\nwww TXT b\nproj TXT c", " DS 1 13 2 AB", false),
+    ("www TXT a\n$GENERATE 1-2 h$ TXT x\nproj TXT b", " DS 1 13 2 AB", true),
+  )
+  line = "$include  \"k\" ; keys\n"
+  files = split_org("@ 60 SOA ns admin 1 2 3 4 5\n{above}\n{line}", [("k", included)])
+  expect files.parent.text.contains(line) == stays
+  expect files.written_out.size == Int(not stays)
+}
+
+test "the choice is made again for each line of a file that's written out" {
+  files = split_org(
+    "@ 60 SOA ns admin 1 2 3 4 5\n$INCLUDE site a.proj\n$INCLUDE site b\n$INCLUDE site c.proj\n TXT top",
+    [("site", "$INCLUDE keys org.\n$GENERATE 1-2 h$ TXT x\n"), ("keys", "key TXT k\n")],
+  )
+  expect written_out(files) == ["zone:2", "site:2", "zone:4"]
+  expect files.parent.text.utf8_lossy() == """
+    @ 60 SOA ns admin 1 2 3 4 5
+
+    $ORIGIN a.proj.org.
+    $INCLUDE keys org.
+
+    ; proj.org. is delegated to its own name servers
+    proj.org.\t60\tIN\tNS\ta.net.
+
+    $ORIGIN org.
+    $INCLUDE site b
+
+    $ORIGIN c.proj.org.
+    $INCLUDE keys org.
+
+    $ORIGIN org.
+    @ TXT top
+
+    """
+}
+
+test "a $GENERATE line is divided between the files, each record by its own name" {
+  // \106 is j.
+  files = split_org("@ 60 SOA ns admin 1 2 3 4 5\n" + `$GENERATE 5-7 a.pro\10$ TXT x`)
+  expect shown(files.child.records[2..]) == ["a.proj 60 IN TXT x"]
+  expect shown(files.parent.records[1..])
+    == ["a.proi 60 IN TXT x", "proj 60 IN NS a.net.", "a.prok 60 IN TXT x"]
+}
+
+test "a file that stays included gives the child none of its comments" {
+  files = split_org("@ 60 SOA ns admin 1 2 3 4 5\n$INCLUDE k ; by the line\nproj TXT a\n", [
+    ("k", "; head\n\nkey TXT k\n\n; private\n"),
+  ])
+  expect files.child.comments.is_empty() and not files.parent.text.contains("private")
+}
+
+test "a file is written out in a zone that has no origin" {
+  zone = "org. 60 SOA ns.org. admin.org. 1 2 3 4 5\n$INCLUDE f proj.org.\n$INCLUDE g\n TXT c\n"
+  yields = gathered(zone, [("f", "@ TXT a"), ("g", "www.org. TXT b")])
+  files = split(reader.read(zone, none, yields), none, request_for([server("a.net")]), yields)
+  expect written_out(files) == ["zone:2"]
+  expect files.parent.text.ends_with("$INCLUDE g\norg. TXT c\n")
 }
 
 // Parts of lines that are valid but unusual. The model's zones are tidier than these.

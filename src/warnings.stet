@@ -35,7 +35,7 @@ pub fn about(parent: [Record], request: Request) -> List<Text> {
 
 // `place` is the FILE:LINE of an $INCLUDE or $GENERATE line.
 pub fn written_out(place: Str) -> Text {
-  "{place}: this line is written out, so later edits to a file that it includes won't take effect"
+  "{place}: this line is written out, so later edits to any included file won't take effect there"
 }
 
 // Whether the record is the server's address, or delegates a zone that may have it.

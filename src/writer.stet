@@ -21,7 +21,7 @@ pub fn Writer.new(origin: Name?, newline: Str) -> Writer {
 
 pub fn Writer.copy_entry(edit self, entry: Entry) {
   if entry.meaning is :record(record, states_ttl) {
-    needs_ttl = not states_ttl and @context.inherited_ttl(record.kind, record.fields) != record.ttl
+    needs_ttl = @context.needs_ttl(record, states_ttl)
     @add_line(adapt(entry.line, record, @context, needs_ttl))
     @context.advance(:record(record, states_ttl: states_ttl or needs_ttl))
   } else {
@@ -29,6 +29,9 @@ pub fn Writer.copy_entry(edit self, entry: Entry) {
     @context.advance(entry.meaning)
   }
 }
+
+// Takes note of a line that a reader will get from a directive.
+pub fn Writer.pass_over(edit self, entry: Entry) { @context.advance(entry.meaning) }
 
 pub fn Writer.add_record(edit self, record: Record) {
   @add_line(record.spell(@context.origin))
