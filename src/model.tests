@@ -1,13 +1,15 @@
 // Compares splits of generated zones with what the spec asks for.
-import server/scenarios { read_file, run_command }
+import server/scenarios { read_file, run_command, write_file }
 import ./blocks
-import ./helpers { name, server }
+import ./helpers { gathered, name, server }
 import ./delegation { Request }
 import ./main
 import ./names { Name }
 import ./reader
 import ./records { Record }
-import ./samples { Address, Comments, Format, Host, Remarks, Row, Sample, Seconds, Step, Value }
+import ./samples {
+  Address, Comments, Format, Host, Remarks, Row, Sample, Seconds, Series, Step, Value,
+}
 import ./splitter
 
 type Addresses = List<Address> where it.size <= 3
@@ -92,7 +94,11 @@ fn Order.is_valid(self, rows: [Row]) -> Bool {
 }
 
 fn rows_in(steps: [Step]) -> List<Row> {
-  steps.filter_map(step => if step is :row(row) { row } else { none })
+  steps.flat_map(step => match step {
+    :row(row) => [row]
+    :generate(series, _) => series.rows()
+    else => List<Row>()
+  })
 }
 
 type Case { format: Format = Format {}, steps: List<Step>, order: Order }
@@ -147,8 +153,70 @@ fn Order.added(self, sample: Sample) -> List<Text> {
 
 fn in_full(record: Record) -> Text { record.spell(none).utf8_lossy().replace("\t", " ") }
 
-fn printed(file: [u8], origin: Name?) -> List<Text> {
-  reader.records_in(reader.read(file, origin)).map(in_full)
+fn printed(file: [u8], origin: Name?, included: [(Text, Text)] = []) -> List<Text> {
+  reader.records_in(reader.read(file, origin, gathered(file, included))).map(in_full)
+}
+
+// Which of the sample's directives are written out. Each is judged after those above it, by what
+// its records take from outside it.
+fn Order.written_out(self, sample: Sample) -> List<Bool> {
+  rows = sample.known.map(known => known.row)
+  first_moved = rows.find_where(row => @moves(row))
+  var written = List<Bool>()
+  for directive in sample.directives {
+    // What the parent has above the line. A directive that stays hands on no owner.
+    var owner = "org.", ttl = sample.soa_ttl
+    for at, known in sample.known[..directive.first] {
+      if at == first_moved {
+        [last_owner, last_ttl, ..] = @added(sample).last()?.words().list() else panic("no pointer")
+        owner = last_owner
+        ttl = last_ttl.to_int() else panic("no lifetime")
+      }
+
+      if not @stays(known.row, rows) { continue }
+      ttl = known.ttl
+      var is_hidden = false
+      for index, above in sample.directives[..written.size] {
+        if above.first <= at < above.end and not written[index] { is_hidden = true }
+      }
+
+      if not is_hidden { owner = known.row.owner.full }
+    }
+
+    own = sample.known[directive.first..directive.end]
+    changes = (own.first() is some(first) and first.inherits_last_ttl and first.ttl != ttl)
+      or own.any(known => {
+        known.owner_from is some(from) and from < directive.first and known.row.owner.full != owner
+      })
+
+    is_seen = directive.outer is none or (directive.outer is some(outer) and written[outer])
+    written.push(is_seen and (changes or own.any(known => @moves(known.row))))
+  }
+
+  written
+}
+
+// The parent has just the lines that stay, as they were written, and the child has none.
+fn Case.expect_directives(self, sample: Sample, parent: [u8], child: [u8], warned: [Text]) {
+  written = @order.written_out(sample)
+  var staying = List<Text>(), places = List<Text>()
+  for at, directive in sample.directives {
+    if written[at] {
+      places.push(directive.place)
+    } else if directive.outer is none or (directive.outer is some(outer) and written[outer]) {
+      staying.push(directive.text)
+    }
+  }
+
+  expect directives_in(parent) == staying and directives_in(child).is_empty()
+  expect warned == places
+}
+
+fn directives_in(file: [u8]) -> List<Text> {
+  file.utf8_lossy()
+    .lines()
+    .filter(line => line.contains("$INCLUDE") or line.contains("$GENERATE"))
+    .map(line => "{line.cut(';').0}")
 }
 
 fn Case.expect_files(self, sample: Sample, parent: [u8], child: [u8]) {
@@ -166,7 +234,7 @@ fn Case.expect_files(self, sample: Sample, parent: [u8], child: [u8]) {
     if order.moves(known.row) { in_child.push(known.printed) }
   }
 
-  expect printed(parent, @origin()) == in_parent
+  expect printed(parent, @origin(), sample.files) == in_parent
   expect printed(child, none) == in_child
   @expect_comments(sample, parent, child)
 
@@ -196,10 +264,13 @@ fn Case.expect_comments(self, sample: Sample, parent: [u8], child: [u8]) {
     if @order.moves(known.row) { in_child += known.loose + known.comments }
   }
 
-  expect comments_in(parent) == in_parent + sample.loose
-  expect comments_in(child) == in_child
+  // A file that stays included keeps its own.
+  written = @order.written_out(sample)
+  hidden = sample.included_by.filter_map((comment, at) => if written[at] { none } else { comment })
+  expect comments_in(parent) == (in_parent + sample.loose).filter(each => not hidden.has(each))
+  expect comments_in(child) == in_child.filter(each => not hidden.has(each))
 
-  parent_subjects = subjects_in(parent, @origin())
+  parent_subjects = subjects_in(parent, @origin(), sample.files)
   child_subjects = subjects_in(child, none)
   for known in sample.known {
     for comment in known.comments {
@@ -219,8 +290,9 @@ fn Case.expect_comments(self, sample: Sample, parent: [u8], child: [u8]) {
 }
 
 // The record that each comment is about, to someone who reads the new file by the same rules.
-fn subjects_in(file: [u8], origin: Name?) -> Map<Text, Text> {
-  entries = reader.read(file, origin)
+fn subjects_in(file: [u8], origin: Name?, included: [(Text, Text)] = []) -> Map<Text, Text> {
+  yields = gathered(file, included)
+  entries = reader.read(file, origin, yields)
   (found, _) = blocks.group(entries)
   var about = Map<Text, Text>()
   for block in found {
@@ -244,14 +316,17 @@ fn Case.check(self) {
   }
 
   is_valid = @order.is_valid(rows_in(@steps))
-  entries = reader.read(sample.text, @origin())
-  files = splitter.split(entries, @origin(), request) catch _ {
+  yields = gathered(sample.text, sample.files)
+  entries = reader.read(sample.text, @origin(), yields)
+  files = splitter.split(entries, @origin(), request, yields) catch _ {
     expect not is_valid
     return
   }
 
   expect is_valid
   @expect_files(sample, files.parent.text, files.child.text)
+  warned = files.written_out.map(place => "{place.file else "in"}:{place.line}")
+  @expect_directives(sample, files.parent.text, files.child.text, warned)
 }
 
 test "a zone is split or refused as the model says" (case: Case) { case.check() }
@@ -305,8 +380,32 @@ test "comments keep their subjects around a directive, whichever records move" {
   }
 }
 
+test "a directive stays or is written out as the model says, whatever is around it" {
+  var rows = List<Step>()
+  for owner in [Host.proj, Host.lookalike] {
+    rows.push(:row(Row { owner, value: :text(:ci), ttl: 1, comments: Comments { beside: 2 } }))
+    rows.push(:row(Row { owner, value: :ds, style: :inherited, comments: Comments { above: 1 } }))
+    rows.push(:generate(Series { owner, target: :ci, extra: 1 }, :absent))
+  }
+
+  start = Step.include(each(none, Host.proj), each(Remarks.all))
+  inner: List<Step> = if each(false, true) { [:include(none, :absent)] } else { [] }
+  last = Step.row(Row { owner: :deep, value: :text(:ci) })
+  order = Order { first: NewServer { host: :foreign } }
+  for above in rows {
+    for inside in rows {
+      for below in rows {
+        steps =
+          [above, start] + inner + [inside, :end_of_file] + inner + [below, :end_of_file, last]
+        Case { steps, order }.check()
+      }
+    }
+  }
+}
+
 fn Case.command_line(self) -> Text {
   var line = "split in {@order.subdomain().full} --parent p --child c"
+  if @steps.any(step => step is :include(_, _)) { line.add(" --directory .") }
   if @format.needs_origin { line.add(" --origin org") }
   if @order.ttl is some(seconds) { line.add(" --ttl {seconds}s") }
   for new in @order.servers() {
@@ -321,6 +420,7 @@ test "the command itself saves what the model says" (case: Case, spare: Row) wit
   valid = case.made_valid(spare)
   sample = Sample(valid.format, valid.steps)
   scenarios.run(main.main, autostart: false, files: [("in", sample.text)], () => {
+    for (file, text) in sample.files { write_file(file, text) }
     expect run_command(valid.command_line()).exit_code == 0
     valid.expect_files(sample, read_file("p") else "", read_file("c") else "")
   })

@@ -75,6 +75,16 @@ pub type Step =
   | default_ttl(Seconds, Remarks)
   | loose_comment
   | blank_line
+  | generate(Series, Remarks)
+  | include(origin: Host?, Remarks)  // The steps that follow are in a new file,
+  | end_of_file                      // up to this one, which does nothing in the zone's own.
+
+// The MX records of a $GENERATE line.
+pub data Series { owner: Host, target: Host, extra: Count = 0, ttl: Seconds? = none }
+
+pub fn Series.rows(self) -> List<Row> {
+  List.filled(@extra + 1, Row { owner: @owner, value: :mail(@target), ttl: @ttl })
+}
 
 // How the whole file is written.
 pub data Format {
@@ -85,7 +95,23 @@ pub data Format {
 }
 
 // A record as it's printed in full, with its own comments and the loose ones that lead up to it.
-pub data Known { row: Row, ttl: Int, printed: Text, comments: List<Text>, loose: List<Text> }
+// `owner_from` is the record that it inherits its owner from, if any. The SOA record is -1.
+pub data Known {
+  row: Row,
+  ttl: Int,
+  printed: Text,
+  comments: List<Text>,
+  loose: List<Text>,
+  owner_from: Int? = none,
+  inherits_last_ttl: Bool = false,
+}
+
+// An $INCLUDE or $GENERATE line, which yields the records from `first` up to `end`. `outer` is the
+// directive whose file it's in.
+pub data Directive { text: Text, place: Text, outer: Int?, first: Size, end: Size }
+
+// A file that's waiting for the one that it includes to end.
+type Suspended { text: Text, origin: Host, owner: Host, owner_from: Int, directive: Size }
 
 // A zone for org. `known` is its records, apart from the SOA record that comes first.
 pub data Sample {
@@ -99,6 +125,11 @@ pub data Sample {
   owner: Host = :apex,
   default_ttl: Int? = none,
   last_ttl: Int,
+  owner_from: Int = -1,
+  directives: List<Directive> = [],
+  files: List<(Text, Text)> = [],  // The name and the text of each included file.
+  suspended: List<Suspended> = [],
+  included_by: Map<Text, Int> = Map(),  // The directive whose file has the comment.
 }
 
 pub fn Sample.new(format: Format, steps: [Step]) -> Sample {
@@ -110,9 +141,15 @@ pub fn Sample.new(format: Format, steps: [Step]) -> Sample {
 
   if not format.needs_origin { sample.text.insert(0, "$ORIGIN org.\n") }
   for step in steps { sample.add(step) }
-  if format.is_last_line_open { _ = sample.text.pop() }
-  if format.is_from_windows { sample.text = sample.text.replace("\n", "\r\n") }
+  while not sample.suspended.is_empty() { sample.end_file() }
+  sample.text = format.apply(sample.text)
+  for edit file in sample.files { file.1 = format.apply(file.1) }
   sample
+}
+
+fn Format.apply(self, take text: Text) -> Text {
+  if @is_last_line_open { _ = text.pop() }
+  if @is_from_windows { text.replace("\n", "\r\n") } else { text }
 }
 
 fn Sample.spell(self, host: Host, style: Style) -> Text {
@@ -139,6 +176,7 @@ fn Sample.add_comment(edit self) -> Text {
   @comment_count += 1
   comment = "; \"note ({@comment_count} of proj."
   @text.add("{comment}\n")
+  if @suspended.last() is some(outer) { @included_by[comment] = outer.directive }
   comment
 }
 
@@ -175,12 +213,64 @@ fn Sample.add_row(edit self, row: Row) {
   for _ in 0..row.comments.below { comments.push(@add_comment()) }
   if row.comments.below > 0 { @text.add("\n") }
 
+  @add_known(row, comments, if inherits_owner { @owner_from } else { none })
+  @owner = row.owner
+  @owner_from = @known.size - 1
+}
+
+fn Sample.add_known(edit self, row: Row, comments: [Text], owner_from: Int?) {
   ttl = row.ttl else @default_ttl else @last_ttl
   printed = "{row.owner.full} {ttl} IN {@spell_value(row.value, :absolute)}"
   loose = replace(edit @loose, [])
-  @known.push(Known { row, ttl, printed, comments, loose })
-  @owner = row.owner
+  inherits_last_ttl = row.ttl is none and @default_ttl is none
+  @known.push(Known { row, ttl, printed, comments, loose, owner_from, inherits_last_ttl })
   @last_ttl = ttl
+}
+
+// Adds an $INCLUDE or $GENERATE line, with no records so far.
+fn Sample.add_source(edit self, text: Str, remarks: Remarks) {
+  @add_directive(text, remarks)
+  outer: Int? = @suspended.last()?.directive
+  file = if outer is some(at) { "file{at}" } else { "in" }
+  place = "{file}:{@text.count("\n")}"
+  @directives.push(Directive { text, place, outer, first: @known.size, end: @known.size })
+}
+
+// Each record's preference is its place among all of them. The offset makes the line like no other.
+fn Sample.add_series(edit self, series: Series, remarks: Remarks) {
+  at = @directives.size
+  range = "{@known.size + at}-{@known.size + at + series.extra}"
+  ttl = if series.ttl is some(seconds) { "{seconds}" } else { "" }
+  data = "\"$\{{-at}} {@spell(series.target, :relative)}\""
+  @add_source("$GENERATE {range} {@spell(series.owner, :relative)} {ttl} MX {data}", remarks)
+  for row in series.rows() { @add_known(row, [], none) }
+  @directives[at].end = @known.size
+}
+
+fn Sample.begin_file(edit self, origin: Host?, remarks: Remarks) {
+  directive = @directives.size
+  stated = if origin is some(host) { @spell(host, :relative) } else { "" }
+  @add_source("$INCLUDE file{directive} {stated}", remarks)
+  text = replace(edit @text, "")
+  @suspended.push(Suspended {
+    text,
+    origin: @origin,
+    owner: @owner,
+    owner_from: @owner_from,
+    directive,
+  })
+
+  @origin = origin else @origin
+}
+
+fn Sample.end_file(edit self) {
+  outer = @suspended.pop() else return
+  @files.push(("file{outer.directive}", replace(edit @text, outer.text)))
+  @directives[outer.directive].end = @known.size
+  @origin = outer.origin
+  @owner = outer.owner
+  @owner_from = outer.owner_from
+  @can_continue_comment = false
 }
 
 fn Sample.add(edit self, step: Step) {
@@ -200,9 +290,12 @@ fn Sample.add(edit self, step: Step) {
       @text.add("\n")
     }
     :blank_line => @text.add("\n")
+    :generate(series, remarks) => @add_series(series, remarks)
+    :include(origin, remarks) => @begin_file(origin, remarks)
+    :end_of_file => @end_file()
   }
 
-  if step is not :row(_) { @can_continue_comment = false }
+  if step is not :row(_) | :end_of_file { @can_continue_comment = false }
 }
 
 fn Sample.add_directive(edit self, directive: Str, remarks: Remarks) {
