@@ -47,8 +47,8 @@ pub fn Generator.text(self) -> List<u8> {
   for at in 0..@line_count() {
     line = @line_for(@range.start + at * @range.step)
 
-    // Such an owner would be taken for a directive, or be dropped from the top of a file.
-    if line.starts_with("$") or line.starts_with(lines.byte_order_mark) { text.push('\\') }
+    // Such an owner would be taken for a directive.
+    if line.starts_with("$") { text.push('\\') }
     text.extend(line)
     text.push('\n')
   }

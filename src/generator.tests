@@ -56,9 +56,8 @@ test "quotes around the data are removed" {
   expect generated("1-1 a TXT {data} ; a comment") == ["a TXT {text}"]
 }
 
-test "an owner never reads as a directive, or as a byte-order mark" {
+test "an owner never reads as a directive" {
   expect generated("1-1 $$TTL TXT x") == [`\$TTL TXT x`]
-  expect generated("1-1 \u{FEFF}a TXT x") == ["\\\u{FEFF}a TXT x"]
 }
 
 fn why_refused(operands: Str) -> Text {

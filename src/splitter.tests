@@ -259,3 +259,26 @@ test "odd lines get through, even above the SOA record" (
   if is_last_line_open { file = file.trim_end_chars("\n").trim_end_chars("\r") }
   expect split_org(file) succeeds
 }
+
+test "odd lines get through from an included file too" (
+  inside: OddLines,
+  below: OddLines,
+  is_last_line_open: Bool,
+  ending: Ending,
+) {
+  var included = "first 6 TXT a\n{odd_text(inside)}"
+  if is_last_line_open {
+    included = included.trim_end_chars("\n").trim_end_chars("\r")
+  }
+
+  line = "$INCLUDE f{ending.text}"
+  file = "{line}org. SOA ns admin 1 2 3 4 5\nproj TXT a\n{odd_text(below)}{line}"
+  expect split_org(file, [("f", included)]) succeeds
+}
+
+test "a name that begins like a byte-order mark isn't cut short at the top of the parent" {
+  first = each("$INCLUDE f", "$GENERATE 5-6 \u{FEFF}a.pro\\10$ 5 TXT x")
+  included = "\n\u{FEFF}a.proi 5 TXT x\nproj TXT x"
+  files = split_org("{first}\n@ SOA ns admin 1 2 3 4 5", [("f", included)])
+  expect files.parent.records[0].owner == name("\u{FEFF}a.proi.org")
+}

@@ -1,7 +1,7 @@
 // Builds a zone file from another's lines. It tracks what a reader would inherit at each point, and
 // changes a line only where it would otherwise mean something else.
 import ./lifetimes { Ttl }
-import ./lines { Line }
+import ./lines { Line, byte_order_mark }
 import ./names { Name }
 import ./reader { Context, Entry }
 import ./records { Record }
@@ -62,6 +62,8 @@ pub fn Writer.end_paragraph(edit self) {
 }
 
 fn Writer.add_line(edit self, line: [u8]) {
+  // At the top of a file, a reader would drop that part of the line's owner.
+  if @text.is_empty() and line.starts_with(byte_order_mark) { @text.extend(@newline) }
   @text.extend(line)
   if not line.ends_with("\n") { @text.extend(@newline) }
   @ends_in_blank_line = line.trim().is_empty()
