@@ -39,7 +39,13 @@ pub fn parse(line: Line) -> Generator {
   Generator { range, pieces }
 }
 
-pub fn Generator.line_count(self) -> Int { (@range.stop - @range.start) / @range.step + 1 }
+pub fn Generator.line_count(self) -> Int {
+  // The last value doesn't pass the stop, and one more would.
+  claim @range.start + (result - 1) * @range.step <= @range.stop
+  claim @range.start + result * @range.step > @range.stop
+
+  (@range.stop - @range.start) / @range.step + 1
+}
 
 // A line for each record.
 pub fn Generator.text(self) -> List<u8> {

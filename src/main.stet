@@ -27,6 +27,9 @@ claim before outputs.save_both(_, parent_text, _, child_text) {
   }
 }
 
+// A file is only included by way of `gather`.
+claim never uses directory.read except [gather]
+
 // Moves a subdomain of a DNS zone into a zone file of its own.
 type Command =
   | split(zone: cli.File, subdomain: Text, Split)  // write a new parent and a new child zone
@@ -88,6 +91,7 @@ fn split(zone: cli.File, subdomain: Str, options: Split) {
   }
 
   claim if succeeds { outputs.save_both returned _ }
+  claim before gather(_, _, folder) { identical(folder, options.directory) }
 
   if "{options.parent}" == "{options.child}" {
     fail bad_argument("--parent and --child name the same file")
@@ -136,6 +140,8 @@ fn split(zone: cli.File, subdomain: Str, options: Split) {
 }
 
 fn print_records(zone: cli.File, options: Records) {
+  claim before gather(_, _, folder) { identical(folder, options.directory) }
+
   origin = options.origin.map(read_name)
   file = read_zone(zone)
   yields = gather(zone, file, options.directory)
@@ -176,6 +182,9 @@ fn read_zone(zone: cli.File) -> List<u8> {
 }
 
 fn gather(zone: cli.File, text: [u8], folder: cli.File?) -> Expansions {
+  claim before directory.read(used, _) { folder is some(given) and identical(used, given) }
+  claim never uses files except [directory.read, io.stat]
+
   // Only a file in the folder could be the zone again.
   stat = if folder is none {
     none
