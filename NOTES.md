@@ -12,6 +12,8 @@ None.
 6. No existing file is ever overwritten, and no file is left half written.
 7. A zone splits into exactly the records that it would if its `$INCLUDE` and `$GENERATE` lines were written out by hand.
 8. No included file is ever changed, and nothing outside `--directory` is ever included.
+9. With `--default-ttl TIME`, a record that's later added anywhere among the child's records, with no lifetime, gets TIME.
+10. The parent is the same, byte for byte, with `--default-ttl` or without it.
 
 ## Other rules
 Reading
@@ -48,6 +50,8 @@ Splitting
 - The subdomain's own DS records stay in the parent, so a subdomain that has nothing else is refused.
 - The child's SOA record is the parent's, with the first `--ns` as its primary server.
 - Without `--ttl`, new NS and address records live as long as the parent's first NS record, or else its SOA record.
+- Without `--default-ttl`, the child's first `$TTL` is its SOA record's lifetime, and another comes before each moved record that inherited a different one from the latest.
+- With it, the child's only `$TTL` line is its second, and gives TIME in seconds. A moved record that inherited another lifetime has that written on its own line. One that inherited exactly TIME goes on inheriting it, so it follows a later edit of the `$TTL` line.
 - A new name server's name has only ASCII letters, digits, hyphens and underscores in its labels, and its last label isn't a number. So an address, or a list with commas, is refused.
 - An address given with `--ns` is refused if the server is outside the subdomain, or if the zone has addresses of that family for it and this isn't one.
 - There's a warning for a signed zone, a DS record at the subdomain, a name server in the parent with no address record, and a name server that looks like a relative name.
