@@ -18,6 +18,7 @@ That turns [this zone](example/example.org.zone) into [this parent](example/expe
 | `--origin NAME` | The zone's name, if its file doesn't begin with `$ORIGIN`. |
 | `--directory DIR` | The folder that `$INCLUDE`'s files are in. Nothing outside it is included. |
 | `--ttl TIME` | The lifetime of the new NS and address records, such as `3600` or `2d`. |
+| `--default-ttl TIME` | The lifetime of records that are later added to the child with none, such as `300` or `5m`. It becomes the child's only `$TTL` line, under `$ORIGIN`. The moved records keep their lifetimes, and the parent is the same as without it. |
 
 Names on the command line are full ones, with or without the final dot. The child is saved first, and if a run stops before the parent is, the same command finishes it.
 

@@ -4,6 +4,7 @@ import ./comments { delegation_note }
 import ./delegation { Delegation }
 import ./division { Boundary }
 import ./flattening { Flattened }
+import ./lifetimes { Ttl }
 import ./lines { Line }
 import ./names { Name }
 import ./reader { Entry }
@@ -83,16 +84,18 @@ fn mark_edge(edit writer: Writer, line: Line, origin: Name?) {
   if origin is some(name) { writer.set_origin(name) }
 }
 
-// A whole zone for the subdomain, which states its own origin.
+// A whole zone for the subdomain, which states its own origin. If there's a `default_ttl`, it's the
+// only $TTL, and the writer adds a lifetime to each record that inherited another.
 pub fn child_file(
   entries: [Entry],
   new: Delegation,
   boundary: Boundary,
   flattened: Flattened,
+  default_ttl: Ttl?,
 ) -> List<u8> {
   var writer = Writer(none, newline_of(entries))
   writer.set_origin(new.subdomain)
-  writer.set_default_ttl(new.soa.ttl)
+  writer.set_default_ttl(default_ttl else new.soa.ttl)
   for record in [new.soa] + new.pointers + new.addresses { writer.add_record(record) }
   writer.end_paragraph()
 
@@ -107,7 +110,7 @@ pub fn child_file(
         writer.end_paragraph()
       }
 
-      move_block(edit writer, block, flattened)
+      move_block(edit writer, block, flattened, may_change_default: default_ttl is none)
       follows_comment = block.ends_with_comment()
     }
 
@@ -118,7 +121,7 @@ pub fn child_file(
 }
 
 // Loose comments may be about either zone, so both files get those that lead up to a moved record.
-fn move_block(edit writer: Writer, block: Block, flattened: Flattened) {
+fn move_block(edit writer: Writer, block: Block, flattened: Flattened, may_change_default: Bool) {
   lead_in = block.lead_in.filter(entry => not flattened.hides(entry))
 
   // The directive that parted them from the record above is gone, so a blank line does that.
@@ -130,8 +133,10 @@ fn move_block(edit writer: Writer, block: Block, flattened: Flattened) {
 
   // The original's directives stay behind, so an inherited lifetime needs a $TTL of the child's
   // own.
-  for entry in block.own {
-    if entry.meaning is :record(record, false) { writer.set_default_ttl(record.ttl) }
+  if may_change_default {
+    for entry in block.own {
+      if entry.meaning is :record(record, false) { writer.set_default_ttl(record.ttl) }
+    }
   }
 
   for entry in block.own { writer.copy_entry(entry) }

@@ -22,7 +22,7 @@ claim never uses files except [files.read, io.save_new, io.sync, io.sync_parent]
 claim never uses io.save_new except [outputs.save_both]
 
 claim before outputs.save_both(_, parent_text, _, child_text) {
-  any splitter.split(_, _, _, _) returned files {
+  any splitter.split(_, _, _, _, _) returned files {
     parent_text == files.parent.text and child_text == files.child.text
   }
 }
@@ -42,6 +42,7 @@ data Split {
   origin: Text?,         // the zone's name, if the file doesn't begin with $ORIGIN
   directory: cli.File?,  // the folder that $INCLUDE's files are in
   ttl: Text?,            // the lifetime of the new NS and address records
+  default_ttl: Text?,    // the lifetime of records that are later added to the child with none
 } where servers.size > 0, "give at least one --ns"
 
 data Records {
@@ -55,7 +56,8 @@ Split is cli.Cli {
   servers as "--ns NAME",
   origin as "--origin NAME",
   directory as "--directory DIR",
-  ttl as "--ttl TIME"
+  ttl as "--ttl TIME",
+  default_ttl as "--default-ttl TIME"
 }
 
 Records is cli.Cli { origin as "--origin NAME", directory as "--directory DIR" }
@@ -101,13 +103,15 @@ fn split(zone: cli.File, subdomain: Str, options: Split) {
   request = Request {
     subdomain: read_name(subdomain),
     servers: options.servers.map(read_server),
-    ttl: options.ttl.map(read_ttl),
+    ttl: options.ttl.map(text => read_ttl("--ttl", text)),
   }
+
+  default_ttl = options.default_ttl.map(text => read_ttl("--default-ttl", text))
 
   file = read_zone(zone)
   yields = gather(zone, file, options.directory)
   entries = reader.read(file, origin, yields) catch e { fail mistake_in(zone, e) }
-  files = splitter.split(entries, origin, request, yields) catch e {
+  files = splitter.split(entries, origin, request, yields, default_ttl) catch e {
     fail match e {
       Refusal { message } => refused(message)
       NoAddress { server } => refused(
@@ -173,8 +177,8 @@ fn read_server(text: Str) -> Server {
   server
 }
 
-fn read_ttl(text: Str) -> Ttl {
-  lifetimes.parse(text) else fail bad_argument("--ttl takes {ttl_help}")
+fn read_ttl(option: Str, text: Str) -> Ttl {
+  lifetimes.parse(text) else fail bad_argument("{option} takes {ttl_help}")
 }
 
 fn read_zone(zone: cli.File) -> List<u8> {

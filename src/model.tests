@@ -24,6 +24,7 @@ type Order {
   first: NewServer,
   second: NewServer? = none,
   ttl: Seconds? = none,
+  default_ttl: Seconds? = none,
 }
 
 fn Order.subdomain(self) -> Host {
@@ -237,11 +238,34 @@ fn Case.expect_files(self, sample: Sample, parent: [u8], child: [u8]) {
   expect printed(parent, @origin(), sample.files) == in_parent
   expect printed(child, none) == in_child
   @expect_comments(sample, parent, child)
+  if order.default_ttl is some(seconds) { expect_default(child, seconds) }
 
   for file in [parent, child] {
     returns = file.count(byte => byte == '\r')
     expect returns == if @format.is_from_windows { file.count(byte => byte == '\n') } else { 0 }
   }
+}
+
+// The second line is the only $TTL, and a record that's added above any other, or at the end, gets
+// its lifetime.
+fn expect_default(child: [u8], seconds: Int) {
+  text = child.utf8_lossy()
+  expect text.lines()[0].starts_with("$ORIGIN ") and text.lines()[1] == "$TTL {seconds}"
+  expect text.upper_ascii().count("$TTL") == 1
+
+  later = "later.net. TXT new\n"
+  var edited = List<u8>(), added = 1
+  for entry in reader.read(child, none) {
+    if entry.meaning is :record(_, _) {
+      edited.extend(later)
+      added += 1
+    }
+
+    edited.extend(entry.line.text)
+  }
+
+  edited.extend(later)
+  expect printed(edited, none).count(each => each == "later.net. {seconds} IN TXT new") == added
 }
 
 // No generated record has a semicolon in its data.
@@ -318,7 +342,7 @@ fn Case.check(self) {
   is_valid = @order.is_valid(rows_in(@steps))
   yields = gathered(sample.text, sample.files)
   entries = reader.read(sample.text, @origin(), yields)
-  files = splitter.split(entries, @origin(), request, yields) catch _ {
+  files = splitter.split(entries, @origin(), request, yields, @order.default_ttl) catch _ {
     expect not is_valid
     return
   }
@@ -327,6 +351,11 @@ fn Case.check(self) {
   @expect_files(sample, files.parent.text, files.child.text)
   warned = files.written_out.map(place => "{place.file else "in"}:{place.line}")
   @expect_directives(sample, files.parent.text, files.child.text, warned)
+
+  if @order.default_ttl is not none {
+    plain = splitter.split(entries, @origin(), request, yields)
+    expect files.parent.text == plain.parent.text and files.written_out == plain.written_out
+  }
 }
 
 test "a zone is split or refused as the model says" (case: Case) { case.check() }
@@ -368,7 +397,7 @@ test "comments keep their subjects around a directive, whichever records move" {
   var middle: List<Step> = [:origin(:apex, each(Remarks.all))]
   if each(false, true) { middle.push(:blank_line) }
   first = Step.row(Row { owner: :deep, value: :text(:ci) })
-  order = Order { first: NewServer { host: :foreign } }
+  order = Order { first: NewServer { host: :foreign }, default_ttl: each(none, 2) }
   for far in rows {
     for near in rows {
       above = [first, far, near] + middle
@@ -408,6 +437,7 @@ fn Case.command_line(self) -> Text {
   if @steps.any(step => step is :include(_, _)) { line.add(" --directory .") }
   if @format.needs_origin { line.add(" --origin org") }
   if @order.ttl is some(seconds) { line.add(" --ttl {seconds}s") }
+  if @order.default_ttl is some(seconds) { line.add(" --default-ttl {seconds}s") }
   for new in @order.servers() {
     addresses = new.addresses.map(address => address.digits).join(",")
     line.add(" --ns '{new.host.full}{if addresses.is_empty() { "" } else { "=" }}{addresses}'")

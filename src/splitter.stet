@@ -5,6 +5,7 @@ import ./division { has_glue }
 import ./expansions { Expansions }
 import ./flattening
 import ./layout
+import ./lifetimes { Ttl }
 import ./lines { Place }
 import ./names { Name }
 import ./reader { Comment, Entry }
@@ -23,12 +24,13 @@ pub type ZoneFile {
 pub data Files { parent: ZoneFile, child: ZoneFile, written_out: List<Place> }
 
 // `origin` applies until the first $ORIGIN, in the original and in the new parent. `yields`
-// is what the entries were read with.
+// is what the entries were read with. `default_ttl` is for the child's only $TTL line.
 pub fn split(
   entries: [Entry],
   origin: Name?,
   request: Request,
   yields: Expansions = expansions.empty,
+  default_ttl: Ttl? = none,
 ) -> Files {
   // A split is refused exactly when it couldn't work.
   claim succeeds
@@ -94,8 +96,8 @@ pub fn split(
     read_back(layout.parent_file(entries, origin, new, halves.boundary, flattened), origin, yields)
 
   // With nothing gathered, a child that had an $INCLUDE or a $GENERATE couldn't be read.
-  child =
-    read_back(layout.child_file(entries, new, halves.boundary, flattened), none, expansions.empty)
+  child_text = layout.child_file(entries, new, halves.boundary, flattened, default_ttl)
+  child = read_back(child_text, none, expansions.empty)
 
   // The layout isn't proved, so each file has to read back as exactly its share.
   if parent.records != halves.parent or child.records != halves.child {

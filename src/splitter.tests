@@ -1,8 +1,9 @@
 import ./helpers { gathered, name, request_for, server, shown }
 
-fn split_org(file: [u8], included: [(Text, Text)] = []) -> Files {
+fn split_org(file: [u8], included: [(Text, Text)] = [], default_ttl: Ttl? = none) -> Files {
   yields = gathered(file, included)
-  split(reader.read(file, name("org"), yields), name("org"), request_for([server("a.net")]), yields)
+  entries = reader.read(file, name("org"), yields)
+  split(entries, name("org"), request_for([server("a.net")]), yields, default_ttl)
 }
 
 test "a record that inherited its lifetime from one that moved keeps it" {
@@ -25,6 +26,42 @@ test "a record that inherited its lifetime from one that moved keeps it" {
     @    7 TXT a
     $TTL 7
     x      TXT d
+
+    """
+}
+
+test "under a chosen default, a record that inherited another lifetime states it" {
+  zone = """
+    @ 60 SOA ns admin 1 2 3 4 5
+    proj   TXT a
+    $TTL 5m ; short for now
+    b.proj TXT b
+    $TTL 7
+    c.proj IN TXT c
+           ( TXT ; wrapped
+             d )
+    e.proj 1h TXT e
+    $GENERATE 1-1 f$.proj TXT f
+    $INCLUDE g proj
+    """
+  files = split_org(zone, [("g", "$TTL 8\ng TXT g")], default_ttl: 300)
+  expect files.child.text.utf8_lossy() == """
+    $ORIGIN proj.org.
+    $TTL 300
+    @\t60\tIN\tSOA\ta.net. admin.org. 1 2 3 4 5
+    @\t60\tIN\tNS\ta.net.
+
+    @      60 TXT a
+
+    ; short for now
+    b      TXT b
+    c      7 IN TXT c
+           ( 7 TXT ; wrapped
+             d )
+    e      1h TXT e
+    f1      7 TXT f
+
+    g 8 TXT g
 
     """
 }
@@ -258,6 +295,7 @@ test "odd lines get through, even above the SOA record" (
   var file = "first.proj 6 TXT a\n{odd_text(above)}org. SOA ns admin 1 2 3 4 5\n{odd_text(below)}"
   if is_last_line_open { file = file.trim_end_chars("\n").trim_end_chars("\r") }
   expect split_org(file) succeeds
+  expect split_org(file, default_ttl: 7) succeeds
 }
 
 test "odd lines get through from an included file too" (
@@ -274,6 +312,7 @@ test "odd lines get through from an included file too" (
   line = "$INCLUDE f{ending.text}"
   file = "{line}org. SOA ns admin 1 2 3 4 5\nproj TXT a\n{odd_text(below)}{line}"
   expect split_org(file, [("f", included)]) succeeds
+  expect split_org(file, [("f", included)], default_ttl: 7) succeeds
 }
 
 test "a name that begins like a byte-order mark isn't cut short at the top of the parent" {
