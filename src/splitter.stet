@@ -12,12 +12,15 @@ import ./reader { Comment, Entry }
 import ./records { Record, belongs_to }
 import ./rules
 
-// A new file, and the records and comments that were read back from its text. Only `read_back`
-// makes one.
+pub data TtlLine { number: Int, ttl: Ttl }
+
+// A new file, and the records, comments and $TTL lines that were read back from its text. Only
+// `read_back` makes one.
 pub type ZoneFile {
   pub readonly text: List<u8>,
   pub readonly records: List<Record>,
   pub readonly comments: List<Comment>,
+  pub readonly ttl_lines: List<TtlLine>,
 }
 
 // `written_out` is the directives that the parent no longer has.
@@ -68,6 +71,10 @@ pub fn split(
     loses_none(reader.comments_of(entries), result.parent.comments, result.child.comments)
   }
 
+  claim if succeeds and default_ttl is some(ttl) {
+    result.child.ttl_lines == [TtlLine { number: 2, ttl }]
+  }
+
   records = reader.records_in(entries)
   new = delegation.plan(records, request)
 
@@ -109,7 +116,26 @@ pub fn split(
     panic("a new file doesn't read back with the comments that it should hold")
   }
 
+  if default_ttl is some(ttl) and child.ttl_lines != [TtlLine { number: 2, ttl }] {
+    panic("the child doesn't read back with the one $TTL line that was asked for")
+  }
+
   Files { parent, child, written_out: flattened.distinct_places() }
+}
+
+// The parent is the same, byte for byte, whether or not the child's default lifetime is chosen.
+pub proof fn parent_ignores_default(
+  entries: [Entry],
+  origin: Name?,
+  request: Request,
+  yields: Expansions,
+  ttl: Ttl,
+) {
+  claim if split(entries, origin, request, yields, ttl) returns chosen {
+    if split(entries, origin, request, yields, none) returns plain {
+      chosen.parent.text == plain.parent.text
+    }
+  }
 }
 
 fn read_back(take text: List<u8>, origin: Name?, yields: Expansions) -> ZoneFile {
@@ -119,5 +145,11 @@ fn read_back(take text: List<u8>, origin: Name?, yields: Expansions) -> ZoneFile
 
   records = reader.records_in(entries)
   found = reader.comments_in(entries)
-  ZoneFile { text, records, comments: found }
+  ttl_lines = entries.filter_map(entry => if entry.meaning is :default_ttl(ttl) {
+    TtlLine { number: entry.line.number, ttl }
+  } else {
+    none
+  })
+
+  ZoneFile { text, records, comments: found, ttl_lines }
 }
