@@ -18,6 +18,15 @@ grep -qx 'parent: 500002 records' out
 test "$(grep -cE '^\$(INCLUDE|GENERATE)' parent)" -eq 2
 test "$(wc -l < err)" -eq 2
 
+# Each moved record inherited 60, so under another default it has to state that.
+"$PROGRAM" split in proj.example.org --ns a.net --parent parent2 --child child2 --directory . \
+  --default-ttl 5m > out 2> err2
+cmp parent parent2
+cmp err err2
+test "$(grep -n '^\$TTL' child2)" = '2:$TTL 300'
+"$PROGRAM" records child > before
+"$PROGRAM" records child2 | cmp before -
+
 expect_too_many() {
   code=0
   "$PROGRAM" records "$1" --directory . > out 2> err || code=$?
