@@ -53,18 +53,20 @@ The child holds neither. The parent keeps such a line if none of its records mov
 - Both zones get one pointer for each new name server, and one record for each given address that the zone lacks, with the lifetime that NOTES.md gives. The child gets one SOA record, which is the parent's with a new owner and primary server. No other record is added.
 - Every name server inside the subdomain that the parent points to has an address in the parent.
 - A zone that was read is refused exactly when the subdomain or a name server breaks a rule above or in NOTES.md, or it lacks a single SOA record. That doesn't rule out a panic in the check below.
+- The parent's text is the same with `--default-ttl` as without it.
 
 It's also proved that only the two checked texts are saved, each at the path that was given for it, and the child first. A split that succeeds has saved both, or found them already there. The compiler checks that the program has no call that overwrites or removes a file.
 
 And it's proved that the files for `$INCLUDE` are read only through the folder that `--directory` names. That no path or link can leave an open folder is up to Stet's library.
 
-**Checked on every run:** writing the two files' text isn't proved. So before anything is saved, both are read back, and have to give exactly those records, and exactly their shares of the comments, in order. The parent is read with the included files as they were first read, and the child has to do without either directive. The shares are proved to lose no comment. If the check fails, that's a bug: the program panics with exit code 101, and saves nothing.
+**Checked on every run:** writing the two files' text isn't proved. So before anything is saved, both are read back, and have to give exactly those records, and exactly their shares of the comments, in order. The parent is read with the included files as they were first read, and the child has to do without either directive. With `--default-ttl`, the child's only `$TTL` has to be on its second line, and give that time. The shares are proved to lose no comment. If the check fails, that's a bug: the program panics with exit code 101, and saves nothing.
 
 **Only tested:**
 - Reading zone files, which that check relies on too, so it can't see a mistake there. Each known type has a sample that says where its names stand. The samples were written from memory of the RFCs.
 - What `$INCLUDE` and `$GENERATE` yield, their limit, which paths are refused, and that no line is written out without need. Only the number of values in a range is proved.
 - That a valid zone passes the check. Generated zones and requests are compared with a model, but not with a real name server.
 - Which record a comment is about, and so which file gets it, and that it stays beside that record.
+- That a record which is later added to the child gets the time of `--default-ttl`.
 - What counts as a host name or a wildcard, which the proof about refusals takes as given.
 - Reading the command line, the wording of refusals, and the warnings.
 - Saving under crashes, disk failures and two runs at once.
