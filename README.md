@@ -47,24 +47,28 @@ The child holds neither. The parent keeps such a line if none of its records mov
 - A name server that isn't a host name, is given twice, is an alias, or is inside the subdomain and has no address.
 
 ## How far to trust it
-**Proved,** of the records and comments once they've been read, including those that `$INCLUDE` and `$GENERATE` yield. src/rules.stet has the exact terms.
+**Proved,** of how a split divides the records once they've been read, including those that `$INCLUDE` and `$GENERATE` yield. That the two files' text gives those records is checked on every split, as described below. src/rules.stet has the exact terms.
 - Whether a name is inside the subdomain goes by whole labels.
-- Every record goes unchanged to the zone that it belongs to, as many times as the original has it. The child gets no other original records, and of those that move, the parent keeps just the addresses of the name servers that it points to.
-- Both zones get one pointer for each new name server, and one record for each given address that the zone lacks, with the lifetime that NOTES.md gives. The child gets one SOA record, which is the parent's with a new owner and primary server. No other record is added.
-- Every name server inside the subdomain that the parent points to has an address in the parent.
-- A zone that was read is refused exactly when the subdomain or a name server breaks a rule above or in NOTES.md, or it lacks a single SOA record. That doesn't rule out a panic in the check below.
+- The records inside the subdomain go to the child, except for the DS records at its own name. All others go to the parent alone. Each is unchanged, and is there as many times as the original has it.
+- Of the records that move, the parent keeps just the addresses of the name servers that it points to. Each such server inside the subdomain has an address in the parent.
+- Both zones get one NS record for each new name server, and one record for each given address that the zone lacks, with the lifetime that NOTES.md gives. The child gets one SOA record, which is the parent's with a new owner and primary server. No other record is added.
+- A zone that was read is refused exactly when it lacks a single SOA record, or the subdomain or a name server breaks a rule above or in NOTES.md. A name server only counts as an alias if this zone has a CNAME at its very name, or a DNAME above it. A wildcard CNAME doesn't count.
 - The parent's text is the same with `--default-ttl` as without it.
 
-It's also proved that only the two checked texts are saved, each at the path that was given for it, and the child first. A split that succeeds has saved both, or found them already there. The compiler checks that the program has no call that overwrites or removes a file.
+**Checked on every split:** writing the two files' text isn't proved, so both are read back before anything is saved. If one of these checks fails, that's a bug: the program panics with exit code 101, and saves nothing.
+- Each file gives exactly the records that it should, in order. The parent is read with the included files as they were first read, and the child has to do without `$INCLUDE` and `$GENERATE`.
+- Each file has exactly the comments that were chosen for it, in order. It's proved that every comment's text is chosen for at least one of them.
+- With `--default-ttl`, the child's only `$TTL` is on its second line, and gives that time.
 
-And it's proved that the files for `$INCLUDE` are read only through the folder that `--directory` names. That no path or link can leave an open folder is up to Stet's library.
-
-**Checked on every run:** writing the two files' text isn't proved. So before anything is saved, both are read back, and have to give exactly those records, and exactly their shares of the comments, in order. The parent is read with the included files as they were first read, and the child has to do without either directive. With `--default-ttl`, the child's only `$TTL` has to be on its second line, and give that time. The shares are proved to lose no comment. If the check fails, that's a bug: the program panics with exit code 101, and saves nothing.
+**Proved,** of the files on disk:
+- Nothing is saved but the two texts that passed those checks, each at the path that was given for it, and the child first. A split that succeeds has saved both, or found them already there.
+- The program has no call that overwrites or removes a file.
+- The files for `$INCLUDE` are read only through the folder that `--directory` names. That no path or link can leave that folder is up to Stet's library.
 
 **Only tested:**
-- Reading zone files, which that check relies on too, so it can't see a mistake there. Each known type has a sample that says where its names stand. The samples were written from memory of the RFCs.
+- Reading zone files, which those checks rely on too, so they can't see a mistake there. Each known type has a sample that says where its names stand. The samples were written from memory of the RFCs.
 - What `$INCLUDE` and `$GENERATE` yield, their limit, which paths are refused, and that no line is written out without need. Only the number of values in a range is proved.
-- That a valid zone passes the check. Generated zones and requests are compared with a model, but not with a real name server.
+- That a valid zone passes those checks, and so never causes a panic. Generated zones and requests are compared with a model, but not with a real name server.
 - Which record a comment is about, and so which file gets it, and that it stays beside that record.
 - That a record which is later added to the child gets the time of `--default-ttl`.
 - What counts as a host name or a wildcard, which the proof about refusals takes as given.
