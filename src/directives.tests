@@ -192,3 +192,36 @@ test "refusals, warnings and kept addresses take in a file that stays included" 
     expect (read_file("p") is some(parent) and parent.contains("$INCLUDE k\n")) == (exit_code == 0)
   })
 }
+
+const cut_key = `$GENERATE 1-2 k$._domainkey.proj TXT "v=DKIM1; p=AAAA"`
+
+test "both commands refuse generated data that a ; would cut short" with scenarios {
+  command = each("records zones/org.zone --directory zones", "{split_proj} --ns ns.example.net")
+  (line, place) = each((cut_key, "zones/org.zone:6"), ("$INCLUDE keys.inc", "zones/keys.inc:2"))
+  with_files(
+    [("zones/org.zone", "{top}{line}\n"), ("zones/keys.inc", "; mail keys\n{cut_key}\n")],
+    () => {
+      outcome = run_command(command)
+      expect outcome.exit_code == 1 and outcome.stdout == ""
+      expect outcome.stderr.starts_with("zonesplit: {place}: ")
+      expect outcome.stderr.contains(`put \" around the text`)
+      expect read_file("p") is none and read_file("c") is none
+    },
+  )
+}
+
+test "a ; that's quoted, escaped or after the data cuts nothing" with scenarios {
+  zone = top
+    + [
+      `$GENERATE 1-2 k$._domainkey.proj TXT "\"v=DKIM1; p=AAA$\"" ; rotated monthly`,
+      `$GENERATE 3-3 k$._domainkey.proj TXT "v=DKIM1\;p=AAA$"`,
+    ].join("\n")
+  with_files([("org.zone", zone)], () => {
+    expect records("org.zone") == """
+      {top_records}
+      k1._domainkey.proj.example.org. 3600 IN TXT "v=DKIM1; p=AAA1"
+      k2._domainkey.proj.example.org. 3600 IN TXT "v=DKIM1; p=AAA2"
+      k3._domainkey.proj.example.org. 3600 IN TXT v=DKIM1\\;p=AAA3
+      """
+  })
+}
