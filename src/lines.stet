@@ -61,6 +61,9 @@ pub fn count(file: [u8]) -> Int {
 
 // Reads lines that a directive made, which all take its number. They have no line endings.
 pub fn read_generated(text: [u8], number: Int) -> List<Line> {
+  // No part of what was generated is set aside as a comment.
+  claim if succeeds { result.all(line => line.comments.is_empty()) }
+
   text.trim_end_chars("\n").split('\n').map(line => first_line(line, number))
 }
 
