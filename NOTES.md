@@ -32,7 +32,7 @@ Reading
 
 `$GENERATE START-STOP[/STEP] OWNER [TTL] [CLASS] TYPE DATA`
 - START, STOP and STEP are whole numbers up to 2147483647. START is at most STOP, and STEP is at least 1.
-- DATA is one word, or is in quotes, which are removed. Inside them `\"` gives a quote. What's left is read like any record's data, so a bare `;` begins a comment.
+- DATA is one word, or is in quotes, which are removed. Inside them `\"` gives a quote. What's left is read like any record's data, except that a `;` which would begin a comment is refused.
 - In OWNER and DATA, `$` gives the value, `$$` gives `$`, and `\$` is left alone. `${OFFSET[,WIDTH[,BASE]]}` adds OFFSET and pads with zeros, in base `d`, `o`, `x` or `X`. Other forms in braces (even `${+1}`), a sum below zero and a WIDTH above 127 are refused.
 - Its records don't change the owner that the next line inherits, though they pass on their lifetime like any others.
 

@@ -42,6 +42,7 @@ The child holds neither. The parent keeps such a line if none of its records mov
 ## What it refuses
 - A file that it can't fully resolve: one with an unknown type, or a class other than IN.
 - An `$INCLUDE` without `--directory`, or of a file that's outside that folder or would be within itself.
+- A `$GENERATE` line whose data holds a `;` that would begin a comment. The quotes around the data are removed, so put `\"` around the text too, as in `"\"v=DKIM1; p=AAAA\""`.
 - A zone whose `$INCLUDE` and `$GENERATE` lines yield more than 1,000,000 lines between them.
 - A subdomain that has no records to move, is a wildcard or a CNAME, is already delegated, or is below a delegation or a DNAME.
 - A name server that isn't a host name, is given twice, is an alias, or is inside the subdomain and has no address.

@@ -64,10 +64,10 @@ pub fn read_generated(text: [u8], number: Int) -> List<Line> {
   // No part of what was generated is set aside as a comment.
   claim if succeeds { result.all(line => line.comments.is_empty()) }
 
-  text.trim_end_chars("\n").split('\n').map(line => first_line(line, number))
+  text.trim_end_chars("\n").split('\n').map(line => first_line(line, number, is_generated: true))
 }
 
-fn first_line(text: [u8], number: Int) -> Line {
+fn first_line(text: [u8], number: Int, is_generated: Bool = false) -> Line {
   var line = Line { number, text, words: [], comments: [] }
   var at: Size = 0, depth = 0
   while at < text.size {
@@ -81,6 +81,8 @@ fn first_line(text: [u8], number: Int) -> Line {
       '(' => depth += 1
       ')' if depth == 0 => fail line.error("a ) has no ( before it")
       ')' => depth -= 1
+      ';' if is_generated =>
+        fail line.error(`a ; in DATA would begin a comment, so put \" around the text`)
       ';' => {
         at = start + text[start..].find_or_end('\n')
         line.comments.push(text[start..at].trim_end_chars("\r"))

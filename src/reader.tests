@@ -91,6 +91,7 @@ test "a line that can't be understood is refused, with its number and the reason
     ("$GENERATE 250-260 h$ 5 A 192.0.2.$", "192.0.2.256 isn't an address"),
     (`$GENERATE 1-2 h$ 5 TXT "( a"`, "never closed"),
     (`$GENERATE 1-2 h$ 5 TXT "\"a"`, "isn't closed"),
+    (`$GENERATE 1-2 h$ 5 TXT "(a; b)"`, `put \" around the text`),
     (`$GENERATE 1-2 h$ 5 TXT ""`, "has no data"),
     ("$GENERATE 1-2 h$ CH TXT", "nor the class IN"),
     ("$GENERATE 0-2147483647 h$ 5 TXT x", "only 1,000,000 lines"),
