@@ -237,6 +237,7 @@ fn Case.expect_files(self, sample: Sample, parent: [u8], child: [u8]) {
 
   expect printed(parent, @origin(), sample.files) == in_parent
   expect printed(child, none) == in_child
+  for file in [parent, child] { expect_undivided(sample, file) }
   @expect_comments(sample, parent, child)
   if order.default_ttl is some(seconds) { expect_default(child, seconds) }
 
@@ -269,8 +270,22 @@ fn expect_default(child: [u8], seconds: Int) {
 }
 
 // No generated record has a semicolon in its data.
-fn comments_in(file: [u8]) -> List<Text> {
-  file.utf8_lossy().lines().filter_map(line => line.cut(';').1.map(rest => ";{rest}"))
+fn comment_on(line: Str) -> Text? { line.cut(';').1.map(rest => ";{rest}") }
+
+fn comments_in(file: [u8]) -> List<Text> { file.utf8_lossy().lines().filter_map(comment_on) }
+
+// Where an indented comment is directly below another, whatever that stands beside, a new file has
+// neither line, or has both, one directly below the other.
+fn expect_undivided(sample: Sample, file: [u8]) {
+  written = file.utf8_lossy().lines().map(comment_on)
+  for original in [sample.text] + sample.files.map(included => included.1) {
+    rows = original.lines()
+    for at in 1..max(rows.size, 1) {
+      if rows[at].starts_with(";") or not rows[at].trim().starts_with(";") { continue }
+      upper = comment_on(rows[at - 1]) else continue
+      expect written.find(comment_on(rows[at])) == written.find(upper).map(found => found + 1)
+    }
+  }
 }
 
 // Each file has its comments once and in order, and each is still about the same record.

@@ -66,8 +66,8 @@ pub data Row {
   comments: Comments = Comments {},
 }
 
-// A directive's comments, one above it and one beside it.
-pub type Remarks = absent | flush | indented
+// A directive's comments, one above it and one beside it, which may continue for two more lines.
+pub type Remarks = absent | flush | indented | continued
 
 pub type Step =
   | row(Row)
@@ -111,7 +111,14 @@ pub data Known {
 pub data Directive { text: Text, place: Text, outer: Int?, first: Size, end: Size }
 
 // A file that's waiting for the one that it includes to end.
-type Suspended { text: Text, origin: Host, owner: Host, owner_from: Int, directive: Size }
+type Suspended {
+  text: Text,
+  origin: Host,
+  owner: Host,
+  owner_from: Int,
+  directive: Size,
+  can_continue_comment: Bool,
+}
 
 // A zone for org. `known` is its records, apart from the SOA record that comes first.
 pub data Sample {
@@ -229,10 +236,10 @@ fn Sample.add_known(edit self, row: Row, comments: [Text], owner_from: Int?) {
 
 // Adds an $INCLUDE or $GENERATE line, with no records so far.
 fn Sample.add_source(edit self, text: Str, remarks: Remarks) {
-  @add_directive(text, remarks)
+  line = @add_directive(text, remarks)
   outer: Int? = @suspended.last()?.directive
   file = if outer is some(at) { "file{at}" } else { "in" }
-  place = "{file}:{@text.count("\n")}"
+  place = "{file}:{line}"
   @directives.push(Directive { text, place, outer, first: @known.size, end: @known.size })
 }
 
@@ -258,6 +265,7 @@ fn Sample.begin_file(edit self, origin: Host?, remarks: Remarks) {
     owner: @owner,
     owner_from: @owner_from,
     directive,
+    can_continue_comment: replace(edit @can_continue_comment, false),
   })
 
   @origin = origin else @origin
@@ -270,18 +278,18 @@ fn Sample.end_file(edit self) {
   @origin = outer.origin
   @owner = outer.owner
   @owner_from = outer.owner_from
-  @can_continue_comment = false
+  @can_continue_comment = outer.can_continue_comment
 }
 
 fn Sample.add(edit self, step: Step) {
   match step {
     :row(row) => @add_row(row)
     :origin(host, remarks) => {
-      @add_directive("$ORIGIN {@spell(host, :relative)}", remarks)
+      _ = @add_directive("$ORIGIN {@spell(host, :relative)}", remarks)
       @origin = host
     }
     :default_ttl(seconds, remarks) => {
-      @add_directive("$TTL {seconds}", remarks)
+      _ = @add_directive("$TTL {seconds}", remarks)
       @default_ttl = seconds
     }
     :loose_comment => {
@@ -295,15 +303,26 @@ fn Sample.add(edit self, step: Step) {
     :end_of_file => @end_file()
   }
 
-  if step is not :row(_) | :end_of_file { @can_continue_comment = false }
+  if step is :loose_comment | :blank_line { @can_continue_comment = false }
 }
 
-fn Sample.add_directive(edit self, directive: Str, remarks: Remarks) {
+// Returns the number of the directive's line.
+fn Sample.add_directive(edit self, directive: Str, remarks: Remarks) -> Int {
   has_comments = remarks is not :absent
   if remarks is :indented and not @can_continue_comment { @text.add("  ") }
   if has_comments { @add_loose_comment() }
   @text.add(directive)
   if has_comments { @add_loose_comment() } else { @text.add("\n") }
+  number = @text.count("\n")
+  if remarks is :continued {
+    for indent in ["\t", "  "] {
+      @text.add(indent)
+      @add_loose_comment()
+    }
+  }
+
+  @can_continue_comment = has_comments
+  number
 }
 
 fn Sample.add_loose_comment(edit self) {

@@ -259,6 +259,7 @@ table Ending | text: Str {
   comment    | ";\n"
   returns    | ";\r;\r\r\n"
   indented   | "\n ;\n"
+  continued  | ";\n ;\r\n (;\n)\n"
   blank      | "\n \t\n"
   grouped    | "\n (;\n)\n"
   empty      | "\n ()\n"
