@@ -14,6 +14,7 @@ None.
 8. No included file is ever changed, and nothing outside `--directory` is ever included.
 9. With `--default-ttl TIME`, a record that's later added anywhere among the child's records, with no lifetime, gets TIME.
 10. The parent is the same, byte for byte, with `--default-ttl` or without it.
+11. A comment that continues below its line is never divided between the files.
 
 ## Other rules
 Reading
@@ -59,6 +60,7 @@ Splitting
 Layout
 - A record's comments are those on its lines and directly above it. Those directly below it count too if they end a paragraph, or are indented to continue its own.
 - Any other comment stays in the parent, and is copied to the child if the next record moves. There it starts a paragraph, and may head that record.
+- A comment beside any directive includes the indented comment lines directly below it. They go where its first line goes, and lose their indent wherever they're copied without the directive.
 - Where lines were left out, a blank one is added if a comment could seem to be about its new neighbor.
 - Comments by an `$INCLUDE` or `$GENERATE` line are no record's own, and their next record is the first that it yields. Those in a file that stays included aren't copied to either new file.
 - What's written out stands between blank lines, with a `$ORIGIN` line wherever the origin changes or goes back.

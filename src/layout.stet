@@ -143,5 +143,10 @@ fn move_block(edit writer: Writer, block: Block, flattened: Flattened, may_chang
 }
 
 fn newline_of(entries: [Entry]) -> Str {
-  if entries.first() is some(first) and first.line.text.ends_with("\r\n") { "\r\n" } else { "\n" }
+  first = entries.first() else return "\n"
+  if first.line.text.cut('\n') is (before, some(_)) and before.ends_with("\r") {
+    "\r\n"
+  } else {
+    "\n"
+  }
 }

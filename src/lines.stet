@@ -21,7 +21,8 @@ pub fn Place.error(self, message: Str) -> ZoneError {
 // A word with its quotes and escapes, and its offset in its line's text.
 pub data Word { text: [u8], at: Size }
 
-// One line, or several that parentheses join. `text` is all of it, with its line ending.
+// One line, or several that parentheses join. A directive also has the lines that continue its
+// comment, so that nothing can come between them. `text` is all of it, with its line ending.
 pub data Line { number: Int, text: [u8], words: List<Word>, comments: List<[u8]> }
 
 pub fn Line.empty() -> Line { Line { number: 0, text: [], words: [], comments: [] } }
@@ -38,6 +39,15 @@ pub fn Line.is_blank(self) -> Bool { @words.is_empty() and @comments.is_empty() 
 
 pub fn Line.is_comment(self) -> Bool { @words.is_empty() and not @comments.is_empty() }
 
+pub fn Line.is_directive(self) -> Bool {
+  @words.first() is some(word) and word.text.starts_with("$")
+}
+
+// `above` is the line directly above this one.
+fn Line.continues_comment_of(self, above: Line) -> Bool {
+  @is_comment() and @is_indented() and not above.comments.is_empty()
+}
+
 pub fn Line.error(self, message: Str) -> ZoneError { ZoneError { line: @number, message } }
 
 pub fn read(file: [u8]) -> List<Line> {
@@ -48,7 +58,14 @@ pub fn read(file: [u8]) -> List<Line> {
     line = first_line(rest, number)
     number += line.text.count(byte => byte == '\n')
     rest = rest[line.text.size..]
-    lines.push(line)
+    if edit lines.last() is some(above)
+        and above.is_directive()
+        and line.continues_comment_of(above) {
+      above.text = file[..file.size - rest.size].last_items(above.text.size + line.text.size)
+      above.comments.extend(line.comments)
+    } else {
+      lines.push(line)
+    }
   }
 
   lines

@@ -10,6 +10,12 @@ test "parentheses continue a line, past comments and blank lines" {
   expect read(file)[0].comments.map(text => text.utf8_lossy()) == ["; serial (really", "; end"]
 }
 
+test "a directive's line takes in the indented comments that continue its own" {
+  file = "$TTL 5 ;1\n ;2\n\t;3\n;4\n ;5\n$TTL 6\n ;6\n$TTL 7 ;7\n\n ;8\n$TTL 8 ;9\n A x ;10"
+  expect read(file).map(line => line.number) == [1, 4, 5, 6, 7, 8, 9, 10, 11, 12]
+  expect read(file)[0].comments.map(text => text.utf8_lossy()) == [";1", ";2", ";3"]
+}
+
 test "quotes and backslashes hide semicolons, parentheses and spaces" {
   expect words_of(`a "b; (c" d\;\ e;f`) == [`a|"b; (c"|d\;\ e`]
   expect words_of(`"a\"b""c\\" alpn="h2 h3"`) == [`"a\"b"|"c\\"|alpn="h2 h3"`]
@@ -33,6 +39,7 @@ table Piece | text: Str {
   comment   | ";(\"\r\n"
   quoted    | "\";\""
   group     | "a(\nb)"
+  directive | "$TTL"
 }
 
 test "the lines hold every byte of the file" (pieces: List<Piece>) {

@@ -149,7 +149,7 @@ pub spec fn comments_of(entries: [Entry]) -> [Comment] {
 fn read_line(line: Line, context: Context, next_id: Int, file: Text?) -> Meaning {
   words = line.words.map(word => word.text)
   if words.is_empty() { return :nothing }
-  if words[0].starts_with("$") {
+  if line.is_directive() {
     source = Source { id: next_id, place: Place { file, line: line.number } }
     return read_directive(line, words, context, source)
   }

@@ -125,6 +125,11 @@ test "Windows line endings and bytes that aren't UTF-8 are kept" {
   expect not (files.parent.text + files.child.text).replace("\r\n", "").has('\n')
 }
 
+test "new lines end as the first does, even if its comment continues to the end of the file" {
+  files = split_org("$INCLUDE f ; a\r\n ; b", [("f", "@ 60 SOA ns admin 1 2 3 4 5\r\nproj TXT a")])
+  expect not (files.parent.text + files.child.text).replace("\r\n", "").has('\n')
+}
+
 test "a $GENERATE line whose records move is written out, apart from its comments" {
   files = split_org("""
     @ 60 SOA ns admin 1 2 3 4 5
