@@ -155,3 +155,31 @@ test "a warning doesn't stop a split" with scenarios {
     expect outcome.exit_code == 0 and outcome.stderr.starts_with("zonesplit: warning: ")
   })
 }
+
+// `signs` is whether the record shows that the zone is signed.
+table SecurityRecord | line: Str                               | signs: Bool {
+  key                | "@ DNSKEY 257 3 13 AAAA"                | true
+  generic_key        | `EXAMPLE.org. TYPE48 \# 1 00`           | true
+  hashing            | "@ NSEC3PARAM 1 0 0 -"                  | true
+  staying_signature  | "www RRSIG A 13 3 60 2 1 7 @ c2ln"      | true
+  moving_signature   | "www.proj RRSIG A 13 4 60 2 1 7 @ c2ln" | true
+  subdomain_key      | "proj DNSKEY 257 3 13 AAAA"             | false
+  other_key          | "www DNSKEY 257 3 13 AAAA"              | false
+  subdomain_hashing  | "proj NSEC3PARAM 1 0 0 -"               | false
+  digest             | "@ ZONEMD 1 1 1 AB"                     | false
+  subdomain_ds       | "proj DS 1 13 2 AB"                     | false
+  lower_ds           | "lab.proj DS 1 13 2 AB"                 | false
+  other_ds           | "myproj DS 1 13 2 AB"                   | false
+}
+
+test "there's a warning exactly when a signed zone has no DS record for the subdomain"
+    with scenarios {
+  held = [each(SecurityRecord.all), each(SecurityRecord.all)]
+  lines = held.map(record => record.line).join("\n")
+  with_tool(() => {
+    write_file("in", "$ORIGIN example.org.\n@ 60 SOA ns admin 1 2 3 4 5\nproj TXT a\n{lines}")
+    outcome = run_command("{split_proj} --ns a.net")
+    loses_dnssec = held.any(record => record.signs) and not held.has(:subdomain_ds)
+    expect outcome.exit_code == 0 and outcome.stderr.count("DNSSEC") == Int(loses_dnssec)
+  })
+}
