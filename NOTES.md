@@ -55,7 +55,8 @@ Splitting
 - With it, the child's only `$TTL` line is its second, and gives TIME in seconds. A moved record that inherited another lifetime has that written on its own line. One that inherited exactly TIME goes on inheriting it, so it follows a later edit of the `$TTL` line.
 - A new name server's name has only ASCII letters, digits, hyphens and underscores in its labels, and its last label isn't a number. So an address, or a list with commas, is refused.
 - An address given with `--ns` is refused if the server is outside the subdomain, or if the zone has addresses of that family for it and this isn't one.
-- There's a warning for a signed zone, a DS record at the subdomain, a name server in the parent with no address record, and a name server that looks like a relative name.
+- There's a warning for RRSIG or ZONEMD records that stay in the parent, a DS record at the subdomain, a name server in the parent with no address record, and a name server that looks like a relative name.
+- There's a warning that the subdomain loses DNSSEC if it has no DS record at its own name, and the original has a DNSKEY or NSEC3PARAM record at the zone's own name, or an RRSIG record anywhere.
 
 Layout
 - A record's comments are those on its lines and directly above it. Those directly below it count too if they end a paragraph, or are indented to continue its own.

@@ -130,7 +130,7 @@ fn split(zone: cli.File, subdomain: Str, options: Split) {
   }
 
   written_out = files.written_out.map(place => warnings.written_out(spell_place(zone, place)))
-  for warning in written_out + warnings.about(files.parent.records, request) {
+  for warning in written_out + warnings.about(files.parent.records, files.child.records, request) {
     io.print_error("zonesplit: warning: {warning}")
   }
 

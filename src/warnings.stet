@@ -3,8 +3,9 @@ import ./delegation { Request }
 import ./names { Name }
 import ./records { Record }
 
-// `parent` is the new parent's records.
-pub fn about(parent: [Record], request: Request) -> List<Text> {
+// `parent` and `child` are the new files' records, which between them have all of the original's.
+pub fn about(parent: [Record], child: [Record], request: Request) -> List<Text> {
+  soa = parent.first_where(record => record.kind == "SOA") else panic("the SOA record stays")
   var warnings = List<Text>()
   if parent.any(record => record.kind is "RRSIG" | "ZONEMD") {
     warnings.push(
@@ -16,9 +17,12 @@ pub fn about(parent: [Record], request: Request) -> List<Text> {
     warnings.push(
       "{request.subdomain} has a DS record, so the new zone has to be signed with that key"
     )
+  } else if shows_signing(parent, soa.owner) or shows_signing(child, soa.owner) {
+    warnings.push(
+      "{request.subdomain} has no DS record, so it loses DNSSEC: sign the new zone, and give the parent its DS record"
+    )
   }
 
-  soa = parent.first_where(record => record.kind == "SOA") else panic("the SOA record stays")
   for server in request.servers {
     if server.name.is_within(request.subdomain) { continue }
     if server.name.is_within(soa.owner) {
@@ -36,6 +40,13 @@ pub fn about(parent: [Record], request: Request) -> List<Text> {
 // `place` is the FILE:LINE of an $INCLUDE or $GENERATE line.
 pub fn written_out(place: Str) -> Text {
   "{place}: this line is written out, so later edits to any included file won't take effect there"
+}
+
+// A zone that's signed after it's edited has its keys or their settings, but no signatures yet.
+fn shows_signing(records: [Record], apex: Name) -> Bool {
+  records.any(record => {
+    record.kind == "RRSIG" or (record.kind is "DNSKEY" | "NSEC3PARAM" and record.owner == apex)
+  })
 }
 
 // Whether the record is the server's address, or delegates a zone that may have it.
