@@ -125,7 +125,18 @@ test "no file is overwritten" with scenarios {
 
     expect run_command("{command} --parent c --child c").exit_code == 2
     expect read_file("in") == example and read_file("p") is none and read_file("c") is none
-    expect run_command("{command} --parent ./c --child c") == failure(3, "./c: it already exists")
+  })
+}
+
+test "one file under two spellings is refused, and nothing is written" with scenarios {
+  outputs = each("--parent p --child ./p", "--parent ./p --child p")
+  with_tool(() => {
+    expect run_command("split in proj.example.org --ns a.net {outputs}")
+      == failure(2, "--parent and --child name the same file")
+    expect read_file("p") is none
+
+    outcome = run_command("{split_proj} --ns a.net")
+    expect outcome.exit_code == 0 and outcome.stdout.starts_with("c: 9 records\np: 10 records\n")
   })
 }
 
