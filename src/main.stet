@@ -93,6 +93,10 @@ fn split(zone: cli.File, subdomain: Str, options: Split) {
   }
 
   claim if succeeds { outputs.save_both returned _ }
+
+  // A split that's refused, or has a bad argument, writes no file.
+  claim if fails Failure { cause: :refused | :bad_argument, .. } { outputs.save_both never called }
+
   claim before gather(_, _, folder) { identical(folder, options.directory) }
 
   if "{options.parent}" == "{options.child}" {
