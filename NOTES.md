@@ -15,6 +15,7 @@ None.
 9. With `--default-ttl TIME`, a record that's later added anywhere among the child's records, with no lifetime, gets TIME.
 10. The parent is the same, byte for byte, with `--default-ttl` or without it.
 11. A comment that continues below its line is never divided between the files.
+12. A split that exits with 1 or 2 writes no file.
 
 ## Other rules
 Reading
@@ -44,6 +45,7 @@ Both
 - Otherwise it's written out in its place, with a warning, and the same choice is made for each such line in a written-out file.
 
 Splitting
+- `--parent` and `--child` may not lead to one file, however they're spelled, and that's tested before the zone is read. A link to a file that isn't there counts as a name that's taken, so it exits with 3 and writes nothing.
 - The zone has one SOA record, which may be repeated exactly, as a zone transfer does.
 - The parent's SOA record is left alone, and the command reminds you to raise its serial number.
 - The parent keeps the addresses of each server inside the subdomain that one of its own NS records names. A server that only serves a delegation further down moves out with that delegation.

@@ -99,9 +99,11 @@ fn split(zone: cli.File, subdomain: Str, options: Split) {
 
   claim before gather(_, _, folder) { identical(folder, options.directory) }
 
-  if "{options.parent}" == "{options.child}" {
-    fail bad_argument("--parent and --child name the same file")
+  is_one_file = outputs.is_one_file(options.parent.path(), options.child.path()) catch e {
+    fail not_written(e)
   }
+
+  if is_one_file { fail bad_argument("--parent and --child name the same file") }
 
   origin = options.origin.map(read_name)
   request = Request {

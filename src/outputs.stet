@@ -1,6 +1,13 @@
 // Saves the two new files, and never replaces one.
 import io
 
+// Whether the paths lead to one file, which needn't exist yet.
+pub fn is_one_file(first: Path, second: Path) -> Bool {
+  first.display() == second.display()
+    or io.is_same_file(first, second)
+    or (io.is_within(first, second) and io.is_within(second, first))
+}
+
 // The child goes first, so a parent that has lost records never exists without it. A file that
 // already has the right text counts as saved, which lets a second run finish an interrupted one.
 pub fn save_both(parent: Path, parent_text: [u8], child: Path, child_text: [u8]) {
@@ -31,13 +38,13 @@ fn save(path: Path, text: [u8]) {
   }
 }
 
-// Fails if anything else has that name.
+// Fails if anything else has that name, even a link that leads nowhere.
 fn is_saved(path: Path, text: [u8]) -> Bool {
   claim if succeeds and result {
     any io.read(found) returned bytes { identical(found, path) and bytes == text }
   }
 
-  stat = io.stat(path) else return false
-  if stat.kind is not :file or io.read(path) != text { fail io.error(path, :exists) }
+  if io.stat_no_follow(path) is none { return false }
+  if io.stat(path)?.kind != :file or io.read(path) != text { fail io.error(path, :exists) }
   true
 }
