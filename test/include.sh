@@ -53,6 +53,16 @@ expect_exit 1 zones "$PWD/zones/a"
 expect_exit 1 "$PWD/alias" "$PWD/zones/a"
 expect_exit 2 missing a
 
+# A link's full target may have `..` in it, and may name the folder as it was given.
+top=$(pwd -P)
+ln -s "$top/zones/sub/../a" zones/sub/roundabout
+ln -s "$top/alias/a" zones/by-alias
+ln -s "$top/zones/../zones-private/key" zones/up-and-out
+ln -s "$top/zones/../zones/a" zones/out-and-back
+expect_exit 0 zones sub/roundabout
+expect_exit 0 alias sub/roundabout by-alias
+expect_exit 1 zones up-and-out out-and-back by-alias
+
 # A second name doesn't hide that a file is within itself.
 ln zones/zone zones/hard
 ln -s zone zones/soft
