@@ -28,6 +28,7 @@ Reading
 `$INCLUDE FILE [ORIGIN]`
 - FILE is relative to `--directory` at every depth. It may be a full path only if it begins with that folder as it was given, by whole names.
 - `..` and links are followed while they stay in the folder. A path that leaves it is refused, even if it comes back.
+- In the folder's full path as it was given, a relative `--directory` follows the working folder's path with its links resolved, which may differ from the shell's `$PWD`. So `../current` may be named as `TOP/../current`, or from the folder above TOP. Extra slashes and `.` don't count.
 - FILE may be in quotes, inside which `\"` gives a quote. Any other backslash is part of the name.
 - The file begins with the current owner, and with ORIGIN or else the current origin. Both go back to what they were when it ends. Lifetimes pass in and out, so its `$TTL` outlasts it.
 - A file may be included more than once, but never within itself, under any name.

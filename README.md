@@ -39,6 +39,8 @@ Both commands read them, as in these lines. NOTES.md has the exact rules.
 
 The child holds neither. The parent keeps such a line if none of its records move and they all still mean the same, so it needs the same folder as the original. Any other is written out in its place, with a warning that gives its `FILE:LINE`, since later edits to an included file won't take effect there.
 
+A link in `--directory` is followed while it stays inside. If its target is a full path, that has to begin, by whole names, with the folder's full path, either as it was given or with its links resolved. From there it has to stay inside, so `/srv/zones/../zones/real.inc` is refused. So is any other full target, even one that leads into the folder through another link.
+
 ## What it refuses
 - A file that it can't fully resolve: one with an unknown type, or a class other than IN.
 - An `$INCLUDE` without `--directory`, or of a file that's outside that folder or would be within itself.
