@@ -11,10 +11,14 @@ Moves a subdomain of a DNS zone into a zone file of its own, without changing wh
 
 That turns [this zone](example/example.org.zone) into [this parent](example/expected-parent.zone) and [this child](example/expected-child.zone). A line in the parent only changes if it would now inherit a different owner or lifetime. **Raise the parent's serial number before you publish it.**
 
+**Read the child's comments before you hand it over.** A heading or a commented-out record directly above a moved record goes with it, whatever it's about.
+
+If the zone uses DNSSEC and the subdomain has no DS record, there's a warning. Sign the new zone, and give the parent its DS record.
+
 | Option | Meaning |
 |-|-|
 | `--ns NAME` | A new name server, once for each. If it's inside the subdomain and the zone has no address for it, write `NAME=ADDRESS`, with commas between several. |
-| `--parent PATH`, `--child PATH` | The files to create. An existing file is never replaced. |
+| `--parent PATH`, `--child PATH` | The files to create, which can't be one file under two names. An existing file is never replaced. |
 | `--origin NAME` | The zone's name, if its file doesn't begin with `$ORIGIN`. |
 | `--directory DIR` | The folder that `$INCLUDE`'s files are in. Nothing outside it is included. |
 | `--ttl TIME` | The lifetime of the new NS and address records, such as `3600` or `2d`. |
@@ -65,17 +69,19 @@ A link in `--directory` is followed while it stays inside. If its target is a fu
 
 **Proved,** of the files on disk:
 - Nothing is saved but the two texts that passed those checks, each at the path that was given for it, and the child first. A split that succeeds has saved both, or found them already there.
+- A split that fails as refused or for a bad argument, which are exit codes 1 and 2, has saved nothing.
 - The program has no call that overwrites or removes a file.
 - The files for `$INCLUDE` are read only through the folder that `--directory` names. That no path or link can leave that folder is up to Stet's library.
 
 **Only tested:**
 - Reading zone files, which those checks rely on too, so they can't see a mistake there. Each known type has a sample that says where its names stand. The samples were written from memory of the RFCs.
-- What `$INCLUDE` and `$GENERATE` yield, their limit, which paths are refused, and that no line is written out without need. Only the number of values in a range is proved.
+- What `$INCLUDE` and `$GENERATE` yield, their limit, which paths are refused, and that no line is written out without need. Only the number of values in a range is proved, and that no part of a generated line is taken for a comment.
 - That a valid zone passes those checks, and so never causes a panic. Generated zones and requests are compared with a model, but not with a real name server.
 - Which record a comment is about, and so which file gets it, and that it stays beside that record.
+- That a comment which continues below its line is never divided between the files.
 - That a record which is later added to the child gets the time of `--default-ttl`.
 - What counts as a host name or a wildcard, which the proof about refusals takes as given.
-- Reading the command line, the wording of refusals, and the warnings.
+- Reading the command line, whether `--parent` and `--child` lead to one file, the wording of refusals, and the warnings.
 - Saving under crashes, disk failures and two runs at once.
 
 It works in memory. A million records like those in test/large.sh take about 5 seconds and 2.3 GB. Names with many labels take more: 200,000 records of an IPv6 reverse zone need about 1.4 GB. A million generated records take about 4 seconds and 1.5 GB, and a million `$INCLUDE` lines about 20 seconds and 2.6 GB.
