@@ -1,26 +1,8 @@
 // Runs the real main on zones that use $INCLUDE and $GENERATE.
 import server/scenarios { CommandResult, read_file, run_command, write_file }
-import ./main
-
-// Five lines, so what follows is on the sixth.
-const top =
-  "$ORIGIN example.org.\n$TTL 1h\n@ SOA ns1 hostmaster 7 2h 15m 2w 5m\n NS ns1\nns1 A 192.0.2.1\n"
-
-const top_records = """
-  example.org. 3600 IN SOA ns1.example.org. hostmaster.example.org. 7 2h 15m 2w 5m
-  example.org. 3600 IN NS ns1.example.org.
-  ns1.example.org. 3600 IN A 192.0.2.1
-  """
-
-fn with_files(files: [(Str, [u8])], scene: fn()) {
-  scenarios.run(main.main, autostart: false, files: files, scene)
-}
-
-// What `records` prints, with spaces for its tabs.
-fn records(arguments: Str) -> Text {
-  outcome = run_command("records {arguments}")
-  expect outcome.exit_code == 0 and outcome.stderr == ""
-  outcome.stdout.replace("\t", " ").trim_suffix("\n")
+import ./commands {
+  expect_nothing_written, failure, records, split_including, summary, top, top_records, with_zone,
+  zone_path,
 }
 
 test "records prints what $GENERATE makes" with scenarios {
@@ -31,8 +13,8 @@ test "records prints what $GENERATE makes" with scenarios {
       `$GENERATE 7-8 list$ MX "$ mx${1,3,o}"`,
       `$GENERATE 11-11 price TXT "\"$$${0,2,X} each\""`,
     ].join("\n")
-  with_files([("org.zone", zone)], () => {
-    expect records("org.zone") == """
+  with_zone(zone, () => {
+    expect records(zone_path) == """
       {top_records}
       node01.example.org. 300 IN AAAA 2001:db8::9
       node03.example.org. 300 IN AAAA 2001:db8::b
@@ -61,14 +43,11 @@ test "an included file has its own owner and origin, but shares lifetimes" with 
     $ORIGIN old
     v1 CNAME docs.example.org.
     """
-  with_files(
-    [
-      ("zones/org.zone", zone),
-      ("zones/parts/site.inc", site),
-      ("zones/parts/mx.inc", "@ MX 10 mail\n"),
-    ],
+  with_zone(
+    zone,
+    [("zones/parts/site.inc", site), ("zones/parts/mx.inc", "@ MX 10 mail\n")],
     () => {
-      expect records("zones/org.zone --directory zones") == """
+      expect records("{zone_path} --directory zones") == """
         {top_records}
         ns1.example.org. 3600 IN AAAA 2001:db8::1
         docs.example.org. 300 IN A 192.0.2.10
@@ -96,29 +75,24 @@ test "a failure is reported at its own file and line" with scenarios {
     (`$GENERATE 1-2 c TXT "("`, 1, "a ( is never closed"),
     (`$GENERATE 1-2 c TXT ${-2}`, 1, `${-2} gives a sum below zero`),
   )
-  with_files(
-    [
-      ("zones/org.zone", top + "$INCLUDE a.inc\n"),
-      ("zones/a.inc", "$INCLUDE b.inc\n"),
-      ("zones/empty", ""),
-    ],
+  with_zone(
+    top + "$INCLUDE a.inc\n",
+    [("zones/a.inc", "$INCLUDE b.inc\n"), ("zones/empty", "")],
     () => {
       write_file("zones/b.inc", "b A 192.0.2.2\n{line}\n")
-      expect run_command("records zones/org.zone --directory zones")
-        == CommandResult { exit_code, stderr: "zonesplit: zones/b.inc:2: {message}\n" }
+      expect run_command("records {zone_path} --directory zones")
+        == failure(exit_code, "zones/b.inc:2: {message}")
     },
   )
 }
 
 test "a file outside the folder is refused" with scenarios {
   zone = top + "$INCLUDE ../zones-private/key.inc\n"
-  with_files([("zones/org.zone", zone), ("zones-private/key.inc", `key TXT "secret"`)], () => {
-    outcome = run_command("records zones/org.zone --directory zones")
+  with_zone(zone, [("zones-private/key.inc", `key TXT "secret"`)], () => {
+    outcome = run_command("records {zone_path} --directory zones")
     expect outcome.exit_code == 1 and outcome.stdout == "" and outcome.stderr.contains("org.zone:6")
   })
 }
-
-const split_proj = "split zones/org.zone proj.example.org --parent p --child c --directory zones"
 
 test "a split writes out just the lines whose records move" with scenarios {
   zone = top + """
@@ -138,44 +112,36 @@ test "a split writes out just the lines whose records move" with scenarios {
     www CNAME runner1
 
     """
-  with_files(
-    [("zones/org.zone", zone), ("zones/keys/dkim.inc", keys), ("zones/hosts.inc", hosts)],
-    () => {
-      warning =
-        "this line is written out, so later edits to any included file won't take effect there"
-      expect run_command("{split_proj} --ns ns.proj.example.org") == CommandResult {
-        stdout: "c: 6 records\np: 10 records\nThe parent's serial number is unchanged. Raise it before you publish.\n",
-        stderr: [7, 8]
-          .map(line => "zonesplit: warning: zones/org.zone:{line}: {warning}\n")
-          .join(""),
-      }
+  with_zone(zone, [("zones/keys/dkim.inc", keys), ("zones/hosts.inc", hosts)], () => {
+    warning =
+      "this line is written out, so later edits to any included file won't take effect there"
+    expect run_command("{split_including} --ns ns.proj.example.org") == CommandResult {
+      stdout: summary(6, 10),
+      stderr: [7, 8].map(line => "zonesplit: warning: {zone_path}:{line}: {warning}\n").join(""),
+    }
 
-      expect records("c") == """
-        proj.example.org. 3600 IN SOA ns.proj.example.org. hostmaster.example.org. 7 2h 15m 2w 5m
-        proj.example.org. 3600 IN NS ns.proj.example.org.
-        ns.proj.example.org. 300 IN A 192.0.2.53
-        www.proj.example.org. 300 IN CNAME runner1.proj.example.org.
-        runner1.proj.example.org. 300 IN A 198.51.100.1
-        runner2.proj.example.org. 300 IN A 198.51.100.2
-        """
-      expect records("p --directory zones") == """
-        {top_records}
-        mail._domainkey.example.org. 3600 IN TXT "v=DKIM1; p=AAAA"
-        myproj.example.org. 300 IN A 192.0.2.9
-        proj.example.org. 3600 IN NS ns.proj.example.org.
-        ns.proj.example.org. 300 IN A 192.0.2.53
-        mirror1.example.org. 300 IN A 203.0.113.1
-        mirror2.example.org. 300 IN A 203.0.113.2
-        www.example.org. 300 IN A 192.0.2.80
-        """
-      expect run_command("records p") == CommandResult {
-        exit_code: 1,
-        stderr: "zonesplit: p:6: $INCLUDE needs --directory, the folder of its file\n",
-      }
-
-      expect read_file("zones/keys/dkim.inc") == keys and read_file("zones/hosts.inc") == hosts
-    },
-  )
+    expect records("c") == """
+      proj.example.org. 3600 IN SOA ns.proj.example.org. hostmaster.example.org. 7 2h 15m 2w 5m
+      proj.example.org. 3600 IN NS ns.proj.example.org.
+      ns.proj.example.org. 300 IN A 192.0.2.53
+      www.proj.example.org. 300 IN CNAME runner1.proj.example.org.
+      runner1.proj.example.org. 300 IN A 198.51.100.1
+      runner2.proj.example.org. 300 IN A 198.51.100.2
+      """
+    expect records("p --directory zones") == """
+      {top_records}
+      mail._domainkey.example.org. 3600 IN TXT "v=DKIM1; p=AAAA"
+      myproj.example.org. 300 IN A 192.0.2.9
+      proj.example.org. 3600 IN NS ns.proj.example.org.
+      ns.proj.example.org. 300 IN A 192.0.2.53
+      mirror1.example.org. 300 IN A 203.0.113.1
+      mirror2.example.org. 300 IN A 203.0.113.2
+      www.example.org. 300 IN A 192.0.2.80
+      """
+    expect run_command("records p")
+      == failure(1, "p:6: $INCLUDE needs --directory, the folder of its file")
+    expect read_file("zones/keys/dkim.inc") == keys and read_file("zones/hosts.inc") == hosts
+  })
 }
 
 test "refusals, warnings and kept addresses take in a file that stays included" with scenarios {
@@ -186,8 +152,8 @@ test "refusals, warnings and kept addresses take in a file that stays included" 
     ("other NS ns.proj", 0, "p: 6 records"),
   )
   zone = top + "$INCLUDE k\nns.proj A 192.0.2.53\n"
-  with_files([("zones/org.zone", zone), ("zones/k", included)], () => {
-    outcome = run_command("{split_proj} --ns a.net")
+  with_zone(zone, [("zones/k", included)], () => {
+    outcome = run_command("{split_including} --ns a.net")
     expect outcome.exit_code == exit_code and (outcome.stderr + outcome.stdout).contains(message)
     expect (read_file("p") is some(parent) and parent.contains("$INCLUDE k\n")) == (exit_code == 0)
   })
@@ -196,18 +162,15 @@ test "refusals, warnings and kept addresses take in a file that stays included" 
 const cut_key = `$GENERATE 1-2 k$._domainkey.proj TXT "v=DKIM1; p=AAAA"`
 
 test "both commands refuse generated data that a ; would cut short" with scenarios {
-  command = each("records zones/org.zone --directory zones", "{split_proj} --ns ns.example.net")
-  (line, place) = each((cut_key, "zones/org.zone:6"), ("$INCLUDE keys.inc", "zones/keys.inc:2"))
-  with_files(
-    [("zones/org.zone", "{top}{line}\n"), ("zones/keys.inc", "; mail keys\n{cut_key}\n")],
-    () => {
-      outcome = run_command(command)
-      expect outcome.exit_code == 1 and outcome.stdout == ""
-      expect outcome.stderr.starts_with("zonesplit: {place}: ")
-      expect outcome.stderr.contains(`put \" around the text`)
-      expect read_file("p") is none and read_file("c") is none
-    },
-  )
+  command = each("records {zone_path} --directory zones", "{split_including} --ns ns.example.net")
+  (line, place) = each((cut_key, "{zone_path}:6"), ("$INCLUDE keys.inc", "zones/keys.inc:2"))
+  with_zone("{top}{line}\n", [("zones/keys.inc", "; mail keys\n{cut_key}\n")], () => {
+    outcome = run_command(command)
+    expect outcome.exit_code == 1 and outcome.stdout == ""
+    expect outcome.stderr.starts_with("zonesplit: {place}: ")
+    expect outcome.stderr.contains(`put \" around the text`)
+    expect_nothing_written()
+  })
 }
 
 test "a ; that's quoted, escaped or after the data cuts nothing" with scenarios {
@@ -216,8 +179,8 @@ test "a ; that's quoted, escaped or after the data cuts nothing" with scenarios 
       `$GENERATE 1-2 k$._domainkey.proj TXT "\"v=DKIM1; p=AAA$\"" ; rotated monthly`,
       `$GENERATE 3-3 k$._domainkey.proj TXT "v=DKIM1\;p=AAA$"`,
     ].join("\n")
-  with_files([("org.zone", zone)], () => {
-    expect records("org.zone") == """
+  with_zone(zone, () => {
+    expect records(zone_path) == """
       {top_records}
       k1._domainkey.proj.example.org. 3600 IN TXT "v=DKIM1; p=AAA1"
       k2._domainkey.proj.example.org. 3600 IN TXT "v=DKIM1; p=AAA2"
@@ -237,10 +200,10 @@ test "a comment that continues below a directive goes whole to the files that ge
     ("$ORIGIN proj", "www A 192.0.2.80", true, 3, 4),
   )
   zone = "{top}{directive} ; office printers,\n    ; admin password is in the safe\n{next}\n"
-  with_files([("zones/org.zone", zone), ("zones/k", "key TXT k\n")], () => {
-    outcome = run_command("{split_proj} --ns ns.example.net")
+  with_zone(zone, [("zones/k", "key TXT k\n")], () => {
+    outcome = run_command("{split_including} --ns ns.example.net")
     expect outcome.exit_code == 0
-    expect outcome.stdout.starts_with("c: {child_count} records\np: {parent_count} records\n")
+    expect outcome.stdout == summary(child_count, parent_count)
 
     parent = read_file("p") else ""
     child = read_file("c") else ""
@@ -255,9 +218,9 @@ test "a comment that continues below a directive goes whole to the files that ge
 test "a zone that's signed after it's edited gets a warning about DNSSEC" with scenarios {
   zone = top + "$INCLUDE zone.key\nproj A 192.0.2.10\n_25._tcp.proj TLSA 3 1 1 ABCD\n"
   key = "example.org. IN DNSKEY 257 3 13 AAAA\n"
-  with_files([("zones/org.zone", zone), ("zones/zone.key", key)], () => {
-    expect run_command("{split_proj} --ns ns.example.net") == CommandResult {
-      stdout: "c: 4 records\np: 5 records\nThe parent's serial number is unchanged. Raise it before you publish.\n",
+  with_zone(zone, [("zones/zone.key", key)], () => {
+    expect run_command("{split_including} --ns ns.example.net") == CommandResult {
+      stdout: summary(4, 5),
       stderr: "zonesplit: warning: proj.example.org. has no DS record, so it loses DNSSEC: sign the new zone, and give the parent its DS record\n",
     }
   })

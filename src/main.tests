@@ -1,36 +1,29 @@
 // These tests run the real main on a simulated machine.
 import server/scenarios { CommandResult, check_concurrent, read_file, run_command, write_file }
+import ./commands {
+  expect_nothing_written, failure, split_proj, summary, top, with_zone, zone_path,
+}
 
 const example: Str = embed "../example/example.org.zone"
 const expected_parent: Str = embed "../example/expected-parent.zone"
 const expected_child: Str = embed "../example/expected-child.zone"
 
-const split_proj = "split in proj.example.org --parent p --child c"
-
 const split_example: Text =
   "{split_proj} --ns ns.proj.example.org --ns ns2.proj.example.org=198.51.100.53"
 
-fn with_tool(scene: fn()) {
-  scenarios.run(main, autostart: false, files: [("in", example)], scene)
-}
-
-fn failure(exit_code: u8, message: Str) -> CommandResult {
-  CommandResult { exit_code, stderr: "zonesplit: {message}\n" }
-}
-
 test "records prints each record in full" with scenarios {
-  with_tool(() => {
+  with_zone(example, () => {
     write_file("small", "$TTL 1h\nwww A 192.0.2.1\n  60 MX ( 10\n mail )\n")
     expect run_command("records small --origin org") == CommandResult {
       stdout: "www.org.\t3600\tIN\tA\t192.0.2.1\nwww.org.\t60\tIN\tMX\t10 mail.org.\n",
     }
 
-    expect run_command("records in").stdout.lines().size == 15
+    expect run_command("records {zone_path}").stdout.lines().size == 15
   })
 }
 
 test "a zone that can't be read is reported" with scenarios {
-  with_tool(() => {
+  with_zone(example, () => {
     write_file("small", "\nwww 60 A 192.0.2.1\n")
     expect run_command("records small") == failure(
       1,
@@ -43,27 +36,18 @@ test "a zone that can't be read is reported" with scenarios {
 }
 
 test "split writes both files, and can be run again" with scenarios {
-  with_tool(() => {
+  with_zone(example, () => {
     for _ in 0..2 {
-      expect run_command(split_example) == CommandResult {
-        stdout: """
-          c: 11 records
-          p: 12 records
-          The parent's serial number is unchanged. Raise it before you publish.
-
-          """,
-      }
-
+      expect run_command(split_example) == CommandResult { stdout: summary(11, 12) }
       expect read_file("p") == expected_parent
       expect read_file("c") == expected_child
-      expect read_file("in") == example
+      expect read_file(zone_path) == example
     }
   })
 }
 
 test "the options set the origin, the new lifetime and a server's addresses" with scenarios {
-  with_tool(() => {
-    write_file("in", "@ 60 SOA ns admin 1 2 3 4 5\nproj TXT a\n")
+  with_zone("@ 60 SOA ns admin 1 2 3 4 5\nproj TXT a\n", () => {
     options = "--origin example.org --ttl 2d --ns NS.proj.example.org.=192.0.2.1,::1"
     expect run_command("{split_proj} {options}").exit_code == 0
     expect read_file("p") is some(parent)
@@ -81,10 +65,10 @@ test "a split that's refused writes nothing" with scenarios {
     ("--ns new.proj.example.org=", 2, "bad IP address"),
     ("--ns a.net --ttl 2147483648", 2, "--ttl takes a lifetime"),
   )
-  with_tool(() => {
+  with_zone(example, () => {
     outcome = run_command("{split_proj} {options}")
     expect outcome.exit_code == exit_code and outcome.stderr.contains(reason)
-    expect read_file("p") is none and read_file("c") is none
+    expect_nothing_written()
   })
 }
 
@@ -97,57 +81,57 @@ test "a name server that isn't a host name is refused" with scenarios {
     "ns.bücher.de",
     "@",
   )
-  with_tool(() => {
+  with_zone(example, () => {
     outcome = run_command("{split_proj} --ns '{mistake}'")
     expect outcome.exit_code == 1 and outcome.stderr.contains("isn't a host name")
-    expect read_file("p") is none and read_file("c") is none
+    expect_nothing_written()
   })
 }
 
 test "a zone with a mistake, or with nothing to move, is refused" with scenarios {
   (line, message) = each(
-    ("proj A ::1", "in:3: ::1 isn't an address for an A record"),
+    ("proj A ::1", "{zone_path}:6: ::1 isn't an address for an A record"),
     ("proj DS 1 13 2 AB", "proj.example.org. has no records to move"),
   )
-  with_tool(() => {
-    write_file("in", "$ORIGIN example.org.\n@ 60 SOA ns admin 1 2 3 4 5\n{line}\n")
+  with_zone("{top}{line}\n", () => {
     expect run_command("{split_proj} --ns a.net") == failure(1, message)
-    expect read_file("p") is none and read_file("c") is none
+    expect_nothing_written()
   })
 }
 
 test "no file is overwritten" with scenarios {
-  command = "split in proj.example.org --ns a.net"
-  with_tool(() => {
-    for outputs in ["--parent in --child c", "--parent p --child in"] {
-      expect run_command("{command} {outputs}") == failure(3, "in: it already exists")
+  command = "split {zone_path} proj.example.org --ns a.net"
+  with_zone(example, () => {
+    for outputs in ["--parent {zone_path} --child c", "--parent p --child {zone_path}"] {
+      expect run_command("{command} {outputs}") == failure(3, "{zone_path}: it already exists")
     }
 
     expect run_command("{command} --parent c --child c").exit_code == 2
-    expect read_file("in") == example and read_file("p") is none and read_file("c") is none
+    expect read_file(zone_path) == example
+    expect_nothing_written()
   })
 }
 
 test "one file under two spellings is refused, and nothing is written" with scenarios {
   outputs = each("--parent p --child ./p", "--parent ./p --child p")
-  with_tool(() => {
-    expect run_command("split in proj.example.org --ns a.net {outputs}")
+  with_zone(example, () => {
+    expect run_command("split {zone_path} proj.example.org --ns a.net {outputs}")
       == failure(2, "--parent and --child name the same file")
     expect read_file("p") is none
 
     outcome = run_command("{split_proj} --ns a.net")
-    expect outcome.exit_code == 0 and outcome.stdout.starts_with("c: 9 records\np: 10 records\n")
+    expect outcome.exit_code == 0 and outcome.stdout == summary(9, 10)
   })
 }
 
 test "two runs at once never leave a pair of files that don't match" with scenarios {
   other = each(split_example, "{split_proj} --ns a.net")
-  with_tool(() => check_concurrent(split_example, other, busy: ["already exists"]))
+  with_zone(example, () => check_concurrent(split_example, other, busy: ["already exists"]))
 }
 
 test "whatever fails, the parent never exists without its child, and a second run finishes"
     with scenarios {
-  with_tool(() => {
+  with_zone(example, () => {
     simulate(() => { _ = run_command(split_example) })
     parent = read_file("p")
     child = read_file("c")
@@ -156,12 +140,12 @@ test "whatever fails, the parent never exists without its child, and a second ru
 
     expect run_command(split_example).exit_code == 0
     expect read_file("p") == expected_parent and read_file("c") == expected_child
-    expect read_file("in") == example
+    expect read_file(zone_path) == example
   })
 }
 
 test "a warning doesn't stop a split" with scenarios {
-  with_tool(() => {
+  with_zone(example, () => {
     outcome = run_command("{split_proj} --ns ns1")
     expect outcome.exit_code == 0 and outcome.stderr.starts_with("zonesplit: warning: ")
   })
@@ -187,8 +171,7 @@ test "there's a warning exactly when a signed zone has no DS record for the subd
     with scenarios {
   held = [each(SecurityRecord.all), each(SecurityRecord.all)]
   lines = held.map(record => record.line).join("\n")
-  with_tool(() => {
-    write_file("in", "$ORIGIN example.org.\n@ 60 SOA ns admin 1 2 3 4 5\nproj TXT a\n{lines}")
+  with_zone("{top}proj TXT a\n{lines}", () => {
     outcome = run_command("{split_proj} --ns a.net")
     loses_dnssec = held.any(record => record.signs) and not held.has(:subdomain_ds)
     expect outcome.exit_code == 0 and outcome.stderr.count("DNSSEC") == Int(loses_dnssec)
