@@ -13,8 +13,10 @@ pub fn name(text: Str) -> Name {
   names.parse(text, Name.root()) catch _ { panic("a bad name") }
 }
 
-pub fn zone_with(lines: Str) -> List<Record> {
-  reader.records_in(reader.read(zone_top + lines, none))
+pub fn zone_with(lines: Str) -> List<Record> { records_of(zone_top + lines, none) }
+
+pub fn records_of(file: [u8], origin: Name?, included: [(Text, Text)] = []) -> List<Record> {
+  reader.records_in(reader.read(file, origin, gathered(file, included)))
 }
 
 // Gathers from these files, each a name and its text, with no disk.
@@ -36,8 +38,21 @@ pub fn request_for(servers: [Server]) -> Request {
   Request { subdomain: name("proj.org"), servers }
 }
 
+// The record as a line with spaces. Its names are in full, unless there's an origin.
+pub fn as_line(record: Record, origin: Name? = none) -> Text {
+  record.spell(origin).utf8_lossy().replace("\t", " ")
+}
+
 // Each record as a line, relative to org.
 pub fn shown(records: [Record]) -> List<Text> {
-  origin = name("org")
-  records.map(record => record.spell(origin).utf8_lossy().replace("\t", " "))
+  records.map(record => as_line(record, name("org")))
+}
+
+// Each of a file's records as a line, with its names in full.
+pub fn resolved(
+  file: [u8],
+  origin: Name? = name("org"),
+  included: [(Text, Text)] = [],
+) -> List<Text> {
+  records_of(file, origin, included).map(record => as_line(record))
 }

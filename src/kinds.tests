@@ -1,6 +1,6 @@
 // The check on every run finds names by the same table as the split, so it can't see a slip there.
 // These samples follow each type's own definition, and are compared as plain text.
-import ./helpers { request_for, server, zone_top, zone_with }
+import ./helpers { request_for, resolved, server, zone_top }
 import ./reader
 import ./splitter
 
@@ -132,8 +132,8 @@ test "each type's number stands for that type" {
 
 test "in each type, the origin is added to the names and to nothing else" {
   for sample in all_samples() {
-    line = zone_with("a {sample.with_names("n")}")[1].spell(none).utf8_lossy()
-    expect line.replace("\t", " ") == "a.org. 60 IN {sample.with_names("n.org.")}"
+    expect resolved("a 60 {sample.with_names("n")}")
+      == ["a.org. 60 IN {sample.with_names("n.org.")}"]
   }
 }
 

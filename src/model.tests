@@ -1,12 +1,11 @@
 // Compares splits of generated zones with what the spec asks for.
 import server/scenarios { read_file, run_command, write_file }
 import ./blocks
-import ./helpers { gathered, name, server }
+import ./helpers { as_line, gathered, name, resolved, server }
 import ./delegation { Request }
 import ./main
 import ./names { Name }
 import ./reader
-import ./records { Record }
 import ./samples {
   Address, Comments, Format, Host, Remarks, Row, Sample, Seconds, Series, Step, Value,
 }
@@ -152,12 +151,6 @@ fn Order.added(self, sample: Sample) -> List<Text> {
   added
 }
 
-fn in_full(record: Record) -> Text { record.spell(none).utf8_lossy().replace("\t", " ") }
-
-fn printed(file: [u8], origin: Name?, included: [(Text, Text)] = []) -> List<Text> {
-  reader.records_in(reader.read(file, origin, gathered(file, included))).map(in_full)
-}
-
 // Which of the sample's directives are written out. Each is judged after those above it, by what
 // its records take from outside it.
 fn Order.written_out(self, sample: Sample) -> List<Bool> {
@@ -235,8 +228,8 @@ fn Case.expect_files(self, sample: Sample, parent: [u8], child: [u8]) {
     if order.moves(known.row) { in_child.push(known.printed) }
   }
 
-  expect printed(parent, @origin(), sample.files) == in_parent
-  expect printed(child, none) == in_child
+  expect resolved(parent, @origin(), sample.files) == in_parent
+  expect resolved(child, none) == in_child
   for file in [parent, child] { expect_undivided(sample, file) }
   @expect_comments(sample, parent, child)
   if order.default_ttl is some(seconds) { expect_default(child, seconds) }
@@ -266,7 +259,7 @@ fn expect_default(child: [u8], seconds: Int) {
   }
 
   edited.extend(later)
-  expect printed(edited, none).count(each => each == "later.net. {seconds} IN TXT new") == added
+  expect resolved(edited, none).count(each => each == "later.net. {seconds} IN TXT new") == added
 }
 
 // No generated record has a semicolon in its data.
@@ -336,7 +329,7 @@ fn subjects_in(file: [u8], origin: Name?, included: [(Text, Text)] = []) -> Map<
   var about = Map<Text, Text>()
   for block in found {
     for entry in block.own {
-      for comment in entry.line.comments { about[comment.utf8_lossy()] = in_full(block.record) }
+      for comment in entry.line.comments { about[comment.utf8_lossy()] = as_line(block.record) }
     }
   }
 

@@ -1,15 +1,7 @@
-import ./helpers { gathered }
+import ./helpers { records_of, resolved }
 import ./lines { ZoneError }
 
-// Each record in full, read with the origin org.
-fn resolved(file: Str) -> List<Text> {
-  records_in(read(file, names.parse("org.", none), gathered(file)))
-    .map(record => record.spell(none).utf8_lossy().replace("\t", " "))
-}
-
-fn lifetimes_in(file: Str) -> List<Ttl> {
-  records_in(read(file, Name.root(), gathered(file))).map(record => record.ttl)
-}
+fn lifetimes_in(file: Str) -> List<Ttl> { records_of(file, Name.root()).map(record => record.ttl) }
 
 test "an indented record keeps the last owner, even past a new origin" {
   expect resolved("www 5 CNAME a\n$origin example\n CNAME a\n@ in 6 mx 10 @\n") == [
