@@ -1,6 +1,7 @@
 #!/bin/sh
 # Splits a zone whose directives yield all the 1,000,000 lines that they may.
 set -e
+. "$(dirname "$0")/helpers.sh"
 
 awk 'BEGIN { for (i = 0; i < 200000; i++) print "host" i " A 192.0.2.1" }' > hosts
 cat > in <<'END'
@@ -28,10 +29,8 @@ test "$(grep -n '^\$TTL' child2)" = '2:$TTL 300'
 "$PROGRAM" records child2 | cmp before -
 
 expect_too_many() {
-  code=0
-  "$PROGRAM" records "$1" --directory . > out 2> err || code=$?
-  test "$code" = 1
-  grep -q "$2: .* only 1,000,000 lines" err
+  expect_exit 1 "$PROGRAM" records "$1" --directory .
+  expect_text err "$2: .* only 1,000,000 lines"
 }
 
 echo '$GENERATE 1-1 more TXT x' >> in
