@@ -20,6 +20,13 @@ pub const top_records = """
   ns1.example.org. 3600 IN A 192.0.2.1
   """
 
+pub const example: Str = embed "../example/example.org.zone"
+pub const expected_parent: Str = embed "../example/expected-parent.zone"
+pub const expected_child: Str = embed "../example/expected-child.zone"
+
+pub const split_example: Text =
+  "{split_proj} --ns ns.proj.example.org --ns ns2.proj.example.org=198.51.100.53"
+
 // Runs the scene on a machine that has `zone` at `zone_path`, and the other files.
 pub fn with_zone(zone: [u8], others: [(Str, [u8])] = [], scene: fn()) {
   var files: List<(Str, [u8])> = [(zone_path, zone)]

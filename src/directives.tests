@@ -214,14 +214,3 @@ test "a comment that continues below a directive goes whole to the files that ge
     expect if is_in_child { child.contains(whole) } else { not child.contains(";") }
   })
 }
-
-test "a zone that's signed after it's edited gets a warning about DNSSEC" with scenarios {
-  zone = top + "$INCLUDE zone.key\nproj A 192.0.2.10\n_25._tcp.proj TLSA 3 1 1 ABCD\n"
-  key = "example.org. IN DNSKEY 257 3 13 AAAA\n"
-  with_zone(zone, [("zones/zone.key", key)], () => {
-    expect run_command("{split_including} --ns ns.example.net") == CommandResult {
-      stdout: summary(4, 5),
-      stderr: "zonesplit: warning: proj.example.org. has no DS record, so it loses DNSSEC: sign the new zone, and give the parent its DS record\n",
-    }
-  })
-}

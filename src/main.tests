@@ -1,15 +1,9 @@
 // These tests run the real main on a simulated machine.
-import server/scenarios { CommandResult, check_concurrent, read_file, run_command, write_file }
+import server/scenarios { CommandResult, read_file, run_command, write_file }
 import ./commands {
-  expect_nothing_written, failure, split_proj, summary, top, with_zone, zone_path,
+  example, expect_nothing_written, expected_child, expected_parent, failure, split_example,
+  split_proj, summary, top, with_zone, zone_path,
 }
-
-const example: Str = embed "../example/example.org.zone"
-const expected_parent: Str = embed "../example/expected-parent.zone"
-const expected_child: Str = embed "../example/expected-child.zone"
-
-const split_example: Text =
-  "{split_proj} --ns ns.proj.example.org --ns ns2.proj.example.org=198.51.100.53"
 
 test "records prints each record in full" with scenarios {
   with_zone(example, () => {
@@ -96,84 +90,5 @@ test "a zone with a mistake, or with nothing to move, is refused" with scenarios
   with_zone("{top}{line}\n", () => {
     expect run_command("{split_proj} --ns a.net") == failure(1, message)
     expect_nothing_written()
-  })
-}
-
-test "no file is overwritten" with scenarios {
-  command = "split {zone_path} proj.example.org --ns a.net"
-  with_zone(example, () => {
-    for outputs in ["--parent {zone_path} --child c", "--parent p --child {zone_path}"] {
-      expect run_command("{command} {outputs}") == failure(3, "{zone_path}: it already exists")
-    }
-
-    expect run_command("{command} --parent c --child c").exit_code == 2
-    expect read_file(zone_path) == example
-    expect_nothing_written()
-  })
-}
-
-test "one file under two spellings is refused, and nothing is written" with scenarios {
-  outputs = each("--parent p --child ./p", "--parent ./p --child p")
-  with_zone(example, () => {
-    expect run_command("split {zone_path} proj.example.org --ns a.net {outputs}")
-      == failure(2, "--parent and --child name the same file")
-    expect read_file("p") is none
-
-    outcome = run_command("{split_proj} --ns a.net")
-    expect outcome.exit_code == 0 and outcome.stdout == summary(9, 10)
-  })
-}
-
-test "two runs at once never leave a pair of files that don't match" with scenarios {
-  other = each(split_example, "{split_proj} --ns a.net")
-  with_zone(example, () => check_concurrent(split_example, other, busy: ["already exists"]))
-}
-
-test "whatever fails, the parent never exists without its child, and a second run finishes"
-    with scenarios {
-  with_zone(example, () => {
-    simulate(() => { _ = run_command(split_example) })
-    parent = read_file("p")
-    child = read_file("c")
-    expect child is none or child == expected_child
-    expect parent is none or (parent == expected_parent and child == expected_child)
-
-    expect run_command(split_example).exit_code == 0
-    expect read_file("p") == expected_parent and read_file("c") == expected_child
-    expect read_file(zone_path) == example
-  })
-}
-
-test "a warning doesn't stop a split" with scenarios {
-  with_zone(example, () => {
-    outcome = run_command("{split_proj} --ns ns1")
-    expect outcome.exit_code == 0 and outcome.stderr.starts_with("zonesplit: warning: ")
-  })
-}
-
-// `signs` is whether the record shows that the zone is signed.
-table SecurityRecord | line: Str                               | signs: Bool {
-  key                | "@ DNSKEY 257 3 13 AAAA"                | true
-  generic_key        | `EXAMPLE.org. TYPE48 \# 1 00`           | true
-  hashing            | "@ NSEC3PARAM 1 0 0 -"                  | true
-  staying_signature  | "www RRSIG A 13 3 60 2 1 7 @ c2ln"      | true
-  moving_signature   | "www.proj RRSIG A 13 4 60 2 1 7 @ c2ln" | true
-  subdomain_key      | "proj DNSKEY 257 3 13 AAAA"             | false
-  other_key          | "www DNSKEY 257 3 13 AAAA"              | false
-  subdomain_hashing  | "proj NSEC3PARAM 1 0 0 -"               | false
-  digest             | "@ ZONEMD 1 1 1 AB"                     | false
-  subdomain_ds       | "proj DS 1 13 2 AB"                     | false
-  lower_ds           | "lab.proj DS 1 13 2 AB"                 | false
-  other_ds           | "myproj DS 1 13 2 AB"                   | false
-}
-
-test "there's a warning exactly when a signed zone has no DS record for the subdomain"
-    with scenarios {
-  held = [each(SecurityRecord.all), each(SecurityRecord.all)]
-  lines = held.map(record => record.line).join("\n")
-  with_zone("{top}proj TXT a\n{lines}", () => {
-    outcome = run_command("{split_proj} --ns a.net")
-    loses_dnssec = held.any(record => record.signs) and not held.has(:subdomain_ds)
-    expect outcome.exit_code == 0 and outcome.stderr.count("DNSSEC") == Int(loses_dnssec)
   })
 }

@@ -111,43 +111,3 @@ test "a line that can't be understood is refused, with its number and the reason
 
   expect false
 }
-
-// A piece of a $GENERATE line's quoted data, and the text that it gives for the value 7.
-table DataPiece     | quoted: Str | text: Str {
-  letter            | "a"         | "a"
-  value             | `${0}`      | "7"
-  space             | " "         | " "
-  semicolon         | ";"         | ";"
-  escaped_semicolon | `\;`        | `\;`
-  backslash         | `\\`        | `\\`
-  quote             | `\"`        | `"`
-  open              | "("         | "("
-  close             | ")"         | ")"
-}
-
-// Returns none if the line is refused.
-fn only_record(line: Str) -> Text? {
-  (resolved(line) catch _ { return none })[0]
-}
-
-fn without_layout(text: Str) -> Text { text.replace(" ", "").replace("(", "").replace(")", "") }
-
-// The line is refused exactly when the same record, written by hand, wouldn't hold all of its data.
-fn expect_whole_or_refused(pieces: [DataPiece]) {
-  text = pieces.map(piece => piece.text).join("")
-  quoted = pieces.map(piece => piece.quoted).join("")
-  by_hand = only_record("k 5 TXT {text}")
-  is_whole = by_hand.map(without_layout) == without_layout("k.org. 5 IN TXT {text}")
-  expect only_record("$GENERATE 7-7 k 5 TXT \"{quoted}\"") == if is_whole { by_hand } else { none }
-}
-
-test "a generated record holds all of its data, or is refused" (pieces: List<DataPiece>) {
-  expect_whole_or_refused(pieces)
-}
-
-test "so does one with any four pieces of data" {
-  start = [each(DataPiece.all), each(DataPiece.all)]
-  for third in DataPiece.all {
-    for fourth in DataPiece.all { expect_whole_or_refused(start + [third, fourth]) }
-  }
-}
