@@ -1,8 +1,9 @@
-// Runs the real main with --default-ttl.
+// What --default-ttl changes, and what it leaves alone.
 import server/scenarios { CommandResult, read_file, run_command, write_file }
 import ./commands {
   expect_nothing_written, records, split_proj, summary, top, top_records, with_zone, zone_path,
 }
+import ./helpers { split_org }
 
 // The child's records, and one more after them, which has no lifetime.
 fn child_with_later_record() -> Text {
@@ -42,6 +43,42 @@ test "a later record gets the chosen lifetime, and the others keep theirs" with 
       myproj.example.org. 3600 IN A 192.0.2.9
       """
   })
+}
+
+test "under a chosen default, a record that inherited another lifetime states it" {
+  zone = """
+    @ 60 SOA ns admin 1 2 3 4 5
+    proj   TXT a
+    $TTL 5m ; short for now
+    b.proj TXT b
+    $TTL 7
+    c.proj IN TXT c
+           ( TXT ; wrapped
+             d )
+    e.proj 1h TXT e
+    $GENERATE 1-1 f$.proj TXT f
+    $INCLUDE g proj
+    """
+  files = split_org(zone, [("g", "$TTL 8\ng TXT g")], default_ttl: 300)
+  expect files.child.text.utf8_lossy() == """
+    $ORIGIN proj.org.
+    $TTL 300
+    @\t60\tIN\tSOA\ta.net. admin.org. 1 2 3 4 5
+    @\t60\tIN\tNS\ta.net.
+
+    @      60 TXT a
+
+    ; short for now
+    b      TXT b
+    c      7 IN TXT c
+           ( 7 TXT ; wrapped
+             d )
+    e      1h TXT e
+    f1      7 TXT f
+
+    g 8 TXT g
+
+    """
 }
 
 const generating =

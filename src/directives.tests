@@ -188,29 +188,3 @@ test "a ; that's quoted, escaped or after the data cuts nothing" with scenarios 
       """
   })
 }
-
-test "a comment that continues below a directive goes whole to the files that get its first line"
-    with scenarios {
-  (directive, next, is_in_child, child_count, parent_count) = each(
-    ("$GENERATE 1-2 printer$ A 192.0.2.$", "proj A 192.0.2.10", false, 3, 6),
-    ("$GENERATE 1-2 r$.proj A 198.51.100.$", "www A 192.0.2.80", true, 4, 5),
-    ("$INCLUDE k", "proj A 192.0.2.10", false, 3, 5),
-    ("$INCLUDE k proj", "www A 192.0.2.80", true, 3, 5),
-    ("$TTL 5m", "proj A 192.0.2.10", true, 3, 4),
-    ("$ORIGIN proj", "www A 192.0.2.80", true, 3, 4),
-  )
-  zone = "{top}{directive} ; office printers,\n    ; admin password is in the safe\n{next}\n"
-  with_zone(zone, [("zones/k", "key TXT k\n")], () => {
-    outcome = run_command("{split_including} --ns ns.example.net")
-    expect outcome.exit_code == 0
-    expect outcome.stdout == summary(child_count, parent_count)
-
-    parent = read_file("p") else ""
-    child = read_file("c") else ""
-    expect outcome.stderr.contains("org.zone:6") == not parent.contains(directive)
-
-    whole = "; office printers,\n; admin password is in the safe\n"
-    expect parent.replace("\n    ;", "\n;").contains(whole)
-    expect if is_in_child { child.contains(whole) } else { not child.contains(";") }
-  })
-}

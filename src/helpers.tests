@@ -2,9 +2,11 @@ import addr
 import ./delegation { Request, Server }
 import ./directory { FileId, Included }
 import ./expansions { Expansions, NoDirectory }
+import ./lifetimes { Ttl }
 import ./names { Name }
 import ./reader
 import ./records { Record }
+import ./splitter { Files }
 
 // The top of the zone org, which the tests split proj.org from.
 pub const zone_top = "$ORIGIN org.\n$TTL 60\n@ SOA ns admin 1 2 3 4 5\n"
@@ -55,4 +57,11 @@ pub fn resolved(
   included: [(Text, Text)] = [],
 ) -> List<Text> {
   records_of(file, origin, included).map(record => as_line(record))
+}
+
+// Splits proj.org from a zone for org, and gives it the name server a.net.
+pub fn split_org(file: [u8], included: [(Text, Text)] = [], default_ttl: Ttl? = none) -> Files {
+  yields = gathered(file, included)
+  entries = reader.read(file, name("org"), yields)
+  splitter.split(entries, name("org"), request_for([server("a.net")]), yields, default_ttl)
 }
