@@ -86,6 +86,14 @@ test "a failure is reported at its own file and line" with scenarios {
   )
 }
 
+test "a generated record's mistake is reported at its line in an included file" with scenarios {
+  hosts = "; the build farm\n$GENERATE 254-256 h$ A 192.0.2.$\n"
+  with_zone(top + "$INCLUDE hosts.inc\n", [("parts/hosts.inc", hosts)], () => {
+    expect run_command("records {zone_path} --directory parts")
+      == failure(1, "parts/hosts.inc:2: 192.0.2.256 isn't an address for an A record")
+  })
+}
+
 test "a file outside the folder is refused" with scenarios {
   zone = top + "$INCLUDE ../zones-private/key.inc\n"
   with_zone(zone, [("zones-private/key.inc", `key TXT "secret"`)], () => {
@@ -141,6 +149,16 @@ test "a split writes out just the lines whose records move" with scenarios {
     expect run_command("records p")
       == failure(1, "p:6: $INCLUDE needs --directory, the folder of its file")
     expect read_file("zones/keys/dkim.inc") == keys and read_file("zones/hosts.inc") == hosts
+  })
+}
+
+test "a file is written out if it inherited its lifetime from a record that moves" with scenarios {
+  zone = top.replace("$TTL 1h\n@", "@ 1h") + "proj 5m A 192.0.2.10\n$INCLUDE web.inc\n"
+  with_zone(zone, [("zones/web.inc", "www A 192.0.2.80\n")], () => {
+    outcome = run_command("{split_including} --ns ns.example.net")
+    expect outcome.exit_code == 0 and outcome.stdout == summary(3, 5)
+    expect outcome.stderr.contains("{zone_path}:6: this line is written out")
+    expect records("p").ends_with("www.example.org. 300 IN A 192.0.2.80")
   })
 }
 

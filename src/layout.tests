@@ -13,6 +13,11 @@ test "a comment below a record doesn't become the heading of the next that moves
   expect files.child.text.ends_with("TXT a\n; a\n\nc      TXT c\n")
 }
 
+test "nor does one that continues the comment beside its record" {
+  files = split_org("@ 60 SOA ns admin 1 2 3 4 5\nproj TXT a ; a\n ; b\nwww TXT b\nc.proj TXT c\n")
+  expect files.child.text.ends_with("TXT a ; a\n ; b\n\nc      TXT c\n")
+}
+
 test "an indented comment above a record doesn't come to continue another's" {
   files = split_org("""
     @ 60 SOA ns admin 1 2 3 4 5

@@ -1,7 +1,7 @@
 // These tests run the real main on a simulated machine.
 import server/scenarios { CommandResult, read_file, run_command, write_file }
 import ./commands {
-  example, expect_nothing_written, expected_child, expected_parent, failure, split_example,
+  example, expect_nothing_written, expected_child, expected_parent, failure, records, split_example,
   split_proj, summary, top, with_zone, zone_path,
 }
 
@@ -46,6 +46,62 @@ test "the options set the origin, the new lifetime and a server's addresses" wit
     expect run_command("{split_proj} {options}").exit_code == 0
     expect read_file("p") is some(parent)
       and parent.ends_with("ns.proj\t172800\tIN\tA\t192.0.2.1\nns.proj\t172800\tIN\tAAAA\t::1\n")
+  })
+}
+
+test "a zone with no $ORIGIN or $TTL is split by whole labels, whatever their case" with scenarios {
+  zone = """
+    @ 1h SOA ns1 hostmaster ( 7 ; serial
+      2h 15m 2w 5m )
+     2d NS ns1
+    ns1 A 192.0.2.1
+    ; the project's mail
+    Proj 10m MX 10 mail
+     DS 1 13 2 AB
+    myproj CNAME www.proj
+    my\\.proj TXT "a; b"
+    ns.proj 1d A 192.0.2.53
+    *.proj CNAME proj
+
+    """
+  command = "{split_proj} --origin example.org"
+  with_zone(zone, () => {
+    for _ in 0..2 {
+      outcome = run_command("{command} --ns ns.proj.example.org=2001:db8::53")
+      expect outcome.exit_code == 0 and outcome.stdout == summary(6, 9)
+      expect outcome.stderr.contains("has a DS record")
+    }
+
+    expect run_command("{command} --ns ns.example.net") == failure(3, "p: it already exists")
+    expect records("c") == """
+      proj.example.org. 3600 IN SOA ns.proj.example.org. hostmaster.example.org. 7 2h 15m 2w 5m
+      proj.example.org. 172800 IN NS ns.proj.example.org.
+      ns.proj.example.org. 172800 IN AAAA 2001:db8::53
+      proj.example.org. 600 IN MX 10 mail.example.org.
+      ns.proj.example.org. 86400 IN A 192.0.2.53
+      *.proj.example.org. 86400 IN CNAME proj.example.org.
+      """
+    expect records("p --origin example.org") == """
+      example.org. 3600 IN SOA ns1.example.org. hostmaster.example.org. 7 2h 15m 2w 5m
+      example.org. 172800 IN NS ns1.example.org.
+      ns1.example.org. 172800 IN A 192.0.2.1
+      proj.example.org. 172800 IN NS ns.proj.example.org.
+      ns.proj.example.org. 172800 IN AAAA 2001:db8::53
+      proj.example.org. 600 IN DS 1 13 2 AB
+      myproj.example.org. 600 IN CNAME www.proj.example.org.
+      my\\.proj.example.org. 600 IN TXT "a; b"
+      ns.proj.example.org. 86400 IN A 192.0.2.53
+      """
+  })
+}
+
+test "a wildcard's address doesn't serve for a name server" with scenarios {
+  with_zone(top + "other NS dns.proj\n*.proj A 192.0.2.10\n", () => {
+    expect run_command("{split_proj} --ns ns.example.net") == failure(
+      1,
+      "the name server dns.proj.example.org. is inside the subdomain, and has no address: add one to the zone, or use --ns NAME=ADDRESS",
+    )
+    expect_nothing_written()
   })
 }
 

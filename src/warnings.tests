@@ -35,6 +35,15 @@ test "a warning doesn't stop a split" with scenarios {
   })
 }
 
+test "the warnings about lines that are written out come first" with scenarios {
+  with_zone(top + "$GENERATE 1-2 h$.proj TXT a\n", () => {
+    outcome = run_command("{split_proj} --ns ns1")
+    expect outcome.stderr.lines() is [first, second]
+      and first.contains("written out")
+      and second.contains("taken as a full name")
+  })
+}
+
 // `signs` is whether the record shows that the zone is signed.
 table SecurityRecord | line: Str                               | signs: Bool {
   key                | "@ DNSKEY 257 3 13 AAAA"                | true

@@ -47,3 +47,6 @@ expect_split 3 new/p new/ahead
 
 # Two paths that can't be compared aren't taken to differ.
 expect_split 3 new/missing/../p new/p
+
+# One spelling given twice needs no comparing.
+expect_split 2 in/p in/p
