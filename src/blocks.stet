@@ -1,5 +1,4 @@
 // Groups each record with the comments that are about it.
-import ./lines { Line }
 import ./reader { Entry }
 import ./records { Record }
 
@@ -10,7 +9,10 @@ pub data Block {
 }
 
 // Such a comment would seem to be about a record that came straight after it.
-pub fn Block.ends_with_comment(self) -> Bool { @own[@own.size - 1].line.is_comment() }
+pub fn Block.ends_with_comment(self) -> Bool {
+  last = @own[@own.size - 1].line
+  last.is_comment() or last.has_continued_comment
+}
 
 // Such a comment would seem to continue one that came straight before it.
 pub fn begins_with_indented_comment(entries: [Entry]) -> Bool {
@@ -34,7 +36,7 @@ pub fn group(entries: [Entry]) -> (List<Block>, [Entry]) {
 
     :record(record, _) = entry.meaning else continue
     start = at - comments_above(entries[done..at])
-    end = at + 1 + comments_below(entry.line, entries[at + 1..])
+    end = at + 1 + comments_below(entries[at + 1..])
     blocks.push(Block { record, lead_in: entries[done..start], own: entries[start..end] })
     done = end
   }
@@ -47,11 +49,8 @@ fn comments_above(above: [Entry]) -> Size {
   above.size - last_other - 1
 }
 
-// Comments that lead straight on to another line are about that one, unless they're indented to
-// continue a comment beside this record.
-fn comments_below(line: Line, below: [Entry]) -> Size {
+// Comments that lead straight on to another line are about that one.
+fn comments_below(below: [Entry]) -> Size {
   count = below.find_where(entry => not entry.line.is_comment()) else return below.size
-  if below[count].line.is_blank() { return count }
-  if line.comments.is_empty() { return 0 }
-  below[..count].find_where(entry => not entry.line.is_indented()) else count
+  if below[count].line.is_blank() { count } else { 0 }
 }

@@ -21,11 +21,17 @@ pub fn Place.error(self, message: Str) -> ZoneError {
 // A word with its quotes and escapes, and its offset in its line's text.
 pub data Word { text: [u8], at: Size }
 
-// One line, or several that parentheses join. A directive also has the lines that continue its
-// comment, so that nothing can come between them. `text` is all of it, with its line ending.
-pub data Line { number: Int, text: [u8], words: List<Word>, comments: List<[u8]> }
+// One line, or several that parentheses join, with any lines below that continue its comment, so
+// that nothing can come between them. `text` is all of it, with its line ending.
+pub data Line {
+  number: Int,
+  text: [u8],
+  words: List<Word> = [],
+  comments: List<[u8]> = [],
+  has_continued_comment: Bool = false,
+}
 
-pub fn Line.empty() -> Line { Line { number: 0, text: [], words: [], comments: [] } }
+pub fn Line.empty() -> Line { Line { number: 0, text: [] } }
 
 pub fn Line.is_indented(self) -> Bool { @text.first() is some(byte) and blanks.has(byte) }
 
@@ -43,9 +49,9 @@ pub fn Line.is_directive(self) -> Bool {
   @words.first() is some(word) and word.text.starts_with("$")
 }
 
-// `above` is the line directly above this one.
+// An indented comment continues one that stands beside the record or directive directly above it.
 fn Line.continues_comment_of(self, above: Line) -> Bool {
-  @is_comment() and @is_indented() and not above.comments.is_empty()
+  @is_comment() and @is_indented() and not above.words.is_empty() and not above.comments.is_empty()
 }
 
 pub fn Line.error(self, message: Str) -> ZoneError { ZoneError { line: @number, message } }
@@ -54,18 +60,24 @@ pub fn read(file: [u8]) -> List<Line> {
   var lines = List<Line>(), number = 1
   var rest = file
   while rest.strip_prefix(byte_order_mark) is some(after) { rest = after }
+
+  // The file from the start of the latest line, whose text can only grow by being cut from it
+  // again.
+  var from_latest = rest
   while not rest.is_empty() {
     line = first_line(rest, number)
+    size = line.text.size
     number += line.text.count(byte => byte == '\n')
-    rest = rest[line.text.size..]
-    if edit lines.last() is some(above)
-        and above.is_directive()
-        and line.continues_comment_of(above) {
-      above.text = file[..file.size - rest.size].last_items(above.text.size + line.text.size)
-      above.comments.extend(line.comments)
+    if edit lines.last() is some(latest) and line.continues_comment_of(latest) {
+      latest.text = from_latest[..latest.text.size + size]
+      latest.comments.extend(line.comments)
+      latest.has_continued_comment = true
     } else {
       lines.push(line)
+      from_latest = rest
     }
+
+    rest = rest[size..]
   }
 
   lines
@@ -85,7 +97,7 @@ pub fn read_generated(text: [u8], number: Int) -> List<Line> {
 }
 
 fn first_line(text: [u8], number: Int, is_generated: Bool = false) -> Line {
-  var line = Line { number, text, words: [], comments: [] }
+  var line = Line { number, text }
   var at: Size = 0, depth = 0
   while at < text.size {
     start = at

@@ -16,6 +16,13 @@ test "a directive's line takes in the indented comments that continue its own" {
   expect read(file)[0].comments.map(text => text.utf8_lossy()) == [";1", ";2", ";3"]
 }
 
+test "so does a record's" {
+  file = "a MX ( 1 ;1\n b )\n ;2\n;3\nc A x\n ;4"
+  expect read(file).map(line => line.number) == [1, 4, 5, 6]
+  expect read(file).map(line => line.has_continued_comment) == [true, false, false, false]
+  expect read(file)[0].text.utf8_lossy() == "a MX ( 1 ;1\n b )\n ;2\n"
+}
+
 test "quotes and backslashes hide semicolons, parentheses and spaces" {
   expect words_of(`a "b; (c" d\;\ e;f`) == [`a|"b; (c"|d\;\ e`]
   expect words_of(`"a\"b""c\\" alpn="h2 h3"`) == [`"a\"b"|"c\\"|alpn="h2 h3"`]
