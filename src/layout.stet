@@ -10,6 +10,32 @@ import ./names { Name }
 import ./reader { Entry }
 import ./writer { Writer }
 
+// A new file while it's being laid out.
+type Page {
+  writer: Writer,
+  has_gap: Bool = false,  // Some of the original's lines have just been left out.
+
+  // The last record has a comment below it, and the blank line after that may have been left out.
+  // The parent keeps that blank line, so this is only ever true of the child.
+  has_open_comment: Bool = false,
+}
+
+// The one rule for comments at a gap, in both files. Where lines are left out, a blank one is added
+// if a comment could seem to be about its new neighbor.
+//
+// `stranded` is the next lines, if they will lose their directives and keep their comments. `below`
+// is the lines that are about to be copied.
+fn Page.close_gap(edit self, stranded: [Entry], below: [Entry]) {
+  if not @has_gap and stranded.is_empty() { return }
+
+  would_head_next_record = @has_open_comment
+  would_trail_last_record = stranded.any(entry => not entry.line.comments.is_empty())
+  would_continue_comment = begins_with_indented_comment(below)
+  if would_head_next_record or would_trail_last_record or would_continue_comment {
+    @writer.end_paragraph()
+  }
+}
+
 // The original without the records that move. It's for reading with the same `origin`.
 pub fn parent_file(
   entries: [Entry],
@@ -20,68 +46,63 @@ pub fn parent_file(
 ) -> List<u8> {
   (blocks, tail) = group(entries)
   first_moved = blocks.find_where(block => boundary.is_in_child(block.record))
-  var writer = Writer(origin, newline_of(entries)), follows_gap = false
+  var page = Page { writer: Writer(origin, newline_of(entries)) }
   for at, block in blocks {
-    copy_loose_lines(edit writer, block.lead_in, follows_gap, flattened)
-    if at == first_moved { add_delegation(edit writer, new) }
-
-    stays = boundary.is_in_parent(block.record)
-    if stays {
-      has_new_neighbor = follows_gap and block.lead_in.is_empty()
-      if has_new_neighbor and begins_with_indented_comment(block.own) { writer.end_paragraph() }
-      for entry in block.own {
-        if flattened.hides(entry) { writer.pass_over(entry) } else { writer.copy_entry(entry) }
-      }
-    }
-
-    follows_gap = not stays
-  }
-
-  copy_loose_lines(edit writer, tail, follows_gap, flattened)
-  writer.text
-}
-
-fn add_delegation(edit writer: Writer, new: Delegation) {
-  writer.add_comment(delegation_note(new.subdomain))
-  for record in new.pointers + new.addresses { writer.add_record(record) }
-}
-
-// Where records have left a gap, the blank lines that were between them become one.
-fn copy_loose_lines(
-  edit writer: Writer,
-  entries: [Entry],
-  follows_gap: Bool,
-  flattened: Flattened,
-) {
-  if follows_gap and begins_with_indented_comment(entries) { writer.end_paragraph() }
-
-  // Without their directive, these comments would seem to be about the record above.
-  next = entries.first_where(entry => not entry.line.is_comment())
-  if next is some(entry) and entry.meaning is :start(_, _) and flattened.has_edge_at(entry) {
-    writer.end_paragraph()
-  }
-
-  var has_gap = follows_gap
-  for entry in entries {
-    if flattened.hides(entry) {
-      writer.pass_over(entry)
-    } else if flattened.has_edge_at(entry) and entry.meaning is :start(_, origin) | :end(origin) {
-      mark_edge(edit writer, entry.line, origin)
-      has_gap = true
-    } else if has_gap and entry.line.is_blank() {
-      writer.end_paragraph()
+    page.keep(block.lead_in, flattened)
+    if at == first_moved { page.add_delegation(new) }
+    if boundary.is_in_parent(block.record) {
+      page.keep(block.own, flattened)
     } else {
-      writer.copy_entry(entry)
+      page.has_gap = true
     }
+  }
+
+  page.keep(tail, flattened)
+  page.writer.text
+}
+
+fn Page.add_delegation(edit self, new: Delegation) {
+  @writer.add_comment(delegation_note(new.subdomain))
+  for record in new.pointers + new.addresses { @writer.add_record(record) }
+}
+
+// Gives the parent lines that follow one another in the original.
+fn Page.keep(edit self, entries: [Entry], flattened: Flattened) {
+  if entries.is_empty() { return }
+  @close_gap(stranded: leading_written_out(entries, flattened), below: entries)
+  for entry in entries { @keep_line(entry, flattened) }
+  @has_gap = false
+}
+
+// If the entries begin with a directive that's written out, returns it and the comments above it.
+fn leading_written_out(entries: [Entry], flattened: Flattened) -> [Entry] {
+  from entries
+
+  at = entries.find_where(entry => not entry.line.is_comment()) else return []
+  is_written_out = entries[at].meaning is :start(_, _) and flattened.has_edge_at(entries[at])
+  if is_written_out { entries[..at + 1] } else { [] }
+}
+
+// Copies the line, unless a directive that stays yields it, or it's an edge of what's written out.
+// After a gap, blank lines in a row become one.
+fn Page.keep_line(edit self, entry: Entry, flattened: Flattened) {
+  if flattened.hides(entry) {
+    @writer.pass_over(entry)
+  } else if flattened.has_edge_at(entry) and entry.meaning is :start(_, origin) | :end(origin) {
+    @mark_edge(entry.line, origin)
+  } else if @has_gap and entry.line.is_blank() {
+    @writer.end_paragraph()
+  } else {
+    @writer.copy_entry(entry)
   }
 }
 
-// Stands for the start or the end of what's written out. A blank line keeps the comments on each
-// side from the records on the other.
-fn mark_edge(edit writer: Writer, line: Line, origin: Name?) {
-  for comment in line.comments { writer.add_comment(comment) }
-  writer.end_paragraph()
-  if origin is some(name) { writer.set_origin(name) }
+// Stands for the start or the end of what's written out, which is always set between blank lines.
+fn Page.mark_edge(edit self, line: Line, origin: Name?) {
+  for comment in line.comments { @writer.add_comment(comment) }
+  @writer.end_paragraph()
+  if origin is some(name) { @writer.set_origin(name) }
+  @has_gap = true
 }
 
 // A whole zone for the subdomain, which states its own origin. If there's a `default_ttl`, it's the
@@ -100,46 +121,39 @@ pub fn child_file(
   writer.end_paragraph()
 
   (blocks, _) = group(entries)
-  var follows_gap = false, follows_comment = false
+  var page = Page { writer }
   for block in blocks {
-    moves = boundary.is_in_child(block.record)
-    if moves {
-      // Where lines stay behind, a blank one keeps each comment with its own record.
-      has_new_neighbor = follows_gap or not block.lead_in.is_empty()
-      if has_new_neighbor and (follows_comment or begins_with_indented_comment(block.own)) {
-        writer.end_paragraph()
-      }
-
-      move_block(edit writer, block, flattened, may_change_default: default_ttl is none)
-      follows_comment = block.ends_with_comment()
+    if boundary.is_in_child(block.record) {
+      page.move_in(block, flattened, may_change_default: default_ttl is none)
+    } else {
+      page.has_gap = true
     }
-
-    follows_gap = not moves
   }
 
-  writer.text
+  page.writer.text
 }
 
-// Loose comments may be about either zone, so both files get those that lead up to a moved record.
-fn move_block(edit writer: Writer, block: Block, flattened: Flattened, may_change_default: Bool) {
+// Gives the child a record. Loose comments may be about either zone, so both files get those that
+// lead up to it.
+fn Page.move_in(edit self, block: Block, flattened: Flattened, may_change_default: Bool) {
   lead_in = block.lead_in.filter(entry => not flattened.hides(entry))
-
-  // The directive that parted them from the record above is gone, so a blank line does that.
-  if lead_in.any(entry => not entry.line.comments.is_empty()) { writer.end_paragraph() }
+  @close_gap(stranded: lead_in, below: block.own)
   for entry in lead_in {
-    if entry.line.is_blank() { writer.end_paragraph() }
-    for comment in entry.line.comments { writer.add_comment(comment) }
+    if entry.line.is_blank() { @writer.end_paragraph() }
+    for comment in entry.line.comments { @writer.add_comment(comment) }
   }
 
   // The original's directives stay behind, so an inherited lifetime needs a $TTL of the child's
   // own.
   if may_change_default {
     for entry in block.own {
-      if entry.meaning is :record(record, false) { writer.set_default_ttl(record.ttl) }
+      if entry.meaning is :record(record, false) { @writer.set_default_ttl(record.ttl) }
     }
   }
 
-  for entry in block.own { writer.copy_entry(entry) }
+  for entry in block.own { @writer.copy_entry(entry) }
+  @has_gap = false
+  @has_open_comment = block.ends_with_comment()
 }
 
 fn newline_of(entries: [Entry]) -> Str {
