@@ -7,8 +7,8 @@ import ./lines { Line, Place, ZoneError, unquote }
 
 const max_lines = 1_000_000
 
-// What a directive yields. `file` is none for a $GENERATE.
-pub data Expansion { file: Text?, text: List<u8> }
+// What a directive yields.
+pub type Expansion = included(file: Text, text: List<u8>) | generated(text: List<u8>)
 
 pub type Expansions { by_words: Map<List<u8>, Gathered> = Map() }
 
@@ -88,8 +88,7 @@ fn expand(
     :generate(generator) => {
       line_count = generator.line_count()
       check_room(directive, line_count, lines_left)
-      expansion = Expansion { file: none, text: generator.text() }
-      Gathered { expansion, id: none, line_count, inner: [] }
+      Gathered { expansion: :generated(generator.text()), id: none, line_count, inner: [] }
     }
     :include(file) => {
       place = directive.place
@@ -104,26 +103,22 @@ fn expand(
 
       line_count = lines.count(text)
       check_room(directive, line_count, lines_left)
-      inner = directives_in(text, name) catch e { fail e.in_file(name) }
-      Gathered { expansion: Expansion { file: name, text }, id, line_count, inner }
+      inner = directives_in(text, name)
+      Gathered { expansion: :included(name, text), id, line_count, inner }
     }
   }
 }
 
 fn words_of(line: Line) -> List<u8> { line.words.map(word => word.text).join(" ") }
 
-fn directives_in(text: [u8], file: Text?) -> List<Directive> {
+fn directives_in(text: [u8], file: Str?) -> List<Directive> {
   // Most files have none, and needn't be cut into lines twice.
   if not text.split('$').any(may_name_directive) { return [] }
 
   var directives = List<Directive>()
-  for line in lines.read(text) {
+  for line in lines.read(text, file) {
     kind = read_kind(line) else continue
-    directives.push(Directive {
-      words: words_of(line),
-      place: Place { file, line: line.number },
-      kind,
-    })
+    directives.push(Directive { words: words_of(line), place: line.place(), kind })
   }
 
   directives

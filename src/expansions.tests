@@ -19,13 +19,20 @@ test "the directives may yield a million lines between them, and no more" {
     each("$INCLUDE two", "$INCLUDE nested", "$GENERATE 0-9/5 a TXT x", "$INCLUDE one\n$INCLUDE one")
   full = "{nearly_full}{last}\nown TXT x\n$INCLUDE empty\n"
   expect gathered(full, files()) succeeds
-  expect gathered(full + "$INCLUDE one", files()) fails ZoneError { file: none, .. }
-  expect gathered(full + "$GENERATE 1-1 a TXT x", files()) fails ZoneError { file: none, .. }
+  expect gathered(full + "$INCLUDE one", files()) fails ZoneError {
+    place: Place { file: none, .. },
+    ..,
+  }
+
+  expect gathered(full + "$GENERATE 1-1 a TXT x", files()) fails ZoneError {
+    place: Place { file: none, .. },
+    ..,
+  }
 }
 
 test "the line that asks for too many is the one at fault" {
   _ = gathered(nearly_full + "$INCLUDE over", files()) catch ZoneError(e) {
-    expect e.file == "over" and e.line == 1 and e.message.contains("1,000,000")
+    expect e.place == Place { file: "over", line: 1 } and e.message.contains("1,000,000")
     return
   }
 

@@ -1,9 +1,7 @@
 import ./helpers { gathered, request_for, server, split_org }
 import ./splitter { Files, split }
 
-fn written_out(files: Files) -> List<Text> {
-  files.written_out.map(place => "{place.file else "zone"}:{place.line}")
-}
+fn written_out(files: Files) -> List<Text> { files.written_out.map(place => place.spell("zone")) }
 
 test "a directive stays unless a record of its own moves or would change" {
   (above, included, stays) = each(

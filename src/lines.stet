@@ -4,19 +4,16 @@ const blanks = ascii_set(" \t")
 const separators = ascii_set(" \t\r\n();")
 pub const byte_order_mark: [u8; 3] = [0xEF, 0xBB, 0xBF]
 
-// A mistake in a zone file. `file` is none if it's in the zone's own, and not an included one.
-pub data ZoneError { file: Text? = none, line: Int, message: Text }
-
-pub fn ZoneError.in_file(self, file: Text?) -> ZoneError { ZoneError { ..self, file } }
-
-pub fn ZoneError.place(self) -> Place { Place { file: @file, line: @line } }
-
-// Where a line is.
+// Where a line is. `file` is the included file that has it, and none for the zone's own.
 pub data Place { file: Text?, line: Int }
 
-pub fn Place.error(self, message: Str) -> ZoneError {
-  ZoneError { file: @file, line: @line, message }
-}
+// The place as FILE:LINE. `zone` is the name of the zone's own file.
+pub fn Place.spell(self, zone: Str) -> Text { "{@file else zone}:{@line}" }
+
+// A mistake in a zone file.
+pub data ZoneError { place: Place, message: Text }
+
+pub fn Place.error(self, message: Str) -> ZoneError { ZoneError { place: self, message } }
 
 // A word with its quotes and escapes, and its offset in its line's text.
 pub data Word { text: [u8], at: Size }
@@ -24,6 +21,7 @@ pub data Word { text: [u8], at: Size }
 // One line, or several that parentheses join, with any lines below that continue its comment, so
 // that nothing can come between them. `text` is all of it, with its line ending.
 pub data Line {
+  file: Str?,  // This is as in a Place.
   number: Int,
   text: [u8],
   words: List<Word> = [],
@@ -31,7 +29,7 @@ pub data Line {
   has_continued_comment: Bool = false,
 }
 
-pub fn Line.empty() -> Line { Line { number: 0, text: [] } }
+pub fn Line.empty() -> Line { Line { file: none, number: 0, text: [] } }
 
 pub fn Line.is_indented(self) -> Bool { @text.first() is some(byte) and blanks.has(byte) }
 
@@ -54,18 +52,20 @@ fn Line.continues_comment_of(self, above: Line) -> Bool {
   @is_comment() and @is_indented() and not above.words.is_empty() and not above.comments.is_empty()
 }
 
-pub fn Line.error(self, message: Str) -> ZoneError { ZoneError { line: @number, message } }
+pub fn Line.place(self) -> Place { Place { file: @file, line: @number } }
 
-pub fn read(file: [u8]) -> List<Line> {
+pub fn Line.error(self, message: Str) -> ZoneError { @place().error(message) }
+
+// `file` is the name of the included file that has this text, if it isn't the zone's own.
+pub fn read(text: [u8], file: Str? = none) -> List<Line> {
   var lines = List<Line>(), number = 1
-  var rest = file
+  var rest = text
   while rest.strip_prefix(byte_order_mark) is some(after) { rest = after }
 
-  // The file from the start of the latest line, whose text can only grow by being cut from it
-  // again.
+  // The text from the start of the latest line, which grows by taking a longer slice of this.
   var from_latest = rest
   while not rest.is_empty() {
-    line = first_line(rest, number)
+    line = first_line(rest, file, number)
     size = line.text.size
     number += line.text.count(byte => byte == '\n')
     if edit lines.last() is some(latest) and line.continues_comment_of(latest) {
@@ -88,16 +88,18 @@ pub fn count(file: [u8]) -> Int {
   file.count(byte => byte == '\n') + Int(not file.is_empty() and not file.ends_with("\n"))
 }
 
-// Reads lines that a directive made, which all take its number. They have no line endings.
-pub fn read_generated(text: [u8], number: Int) -> List<Line> {
+// Reads lines that a directive made, which all take its place. They have no line endings.
+pub fn read_generated(text: [u8], file: Str?, number: Int) -> List<Line> {
   // No part of what was generated is set aside as a comment.
   claim if succeeds { result.all(line => line.comments.is_empty()) }
 
-  text.trim_end_chars("\n").split('\n').map(line => first_line(line, number, is_generated: true))
+  text.trim_end_chars("\n")
+    .split('\n')
+    .map(line => first_line(line, file, number, is_generated: true))
 }
 
-fn first_line(text: [u8], number: Int, is_generated: Bool = false) -> Line {
-  var line = Line { number, text }
+fn first_line(text: [u8], file: Str?, number: Int, is_generated: Bool = false) -> Line {
+  var line = Line { file, number, text }
   var at: Size = 0, depth = 0
   while at < text.size {
     start = at
@@ -117,7 +119,7 @@ fn first_line(text: [u8], number: Int, is_generated: Bool = false) -> Line {
         line.comments.push(text[start..at].trim_end_chars("\r"))
       }
       else => {
-        word = first_word(text[start..], number)
+        word = first_word(text[start..], line)
         line.words.push(Word { text: word, at: start })
         at = start + word.size
       }
@@ -130,7 +132,9 @@ fn first_line(text: [u8], number: Int, is_generated: Bool = false) -> Line {
 }
 
 // A quote may open in the middle of a word, as in `alpn="h2,h3"`. The closing quote ends the word.
-fn first_word(text: [u8], line: Int) -> [u8] {
+fn first_word(text: [u8], line: Line) -> [u8] {
+  from text
+
   var is_quoted = false, is_escaped = false
   for at, byte in text {
     if not is_quoted and not is_escaped and separators.has(byte) { return text[..at] }
@@ -144,14 +148,8 @@ fn first_word(text: [u8], line: Int) -> [u8] {
     }
   }
 
-  if is_quoted {
-    fail ZoneError { line, message: "a quote isn't closed on its own line" }
-  }
-
-  if is_escaped {
-    fail ZoneError { line, message: "a line ends in a backslash" }
-  }
-
+  if is_quoted { fail line.error("a quote isn't closed on its own line") }
+  if is_escaped { fail line.error("a line ends in a backslash") }
   text
 }
 

@@ -36,7 +36,7 @@ test "a file from Windows has the same words" {
 test "what's left open is refused at the line where it starts" {
   expect words_of(
     "a\n" + each("b (\nc\n", "b )", "b \"c\nd\"", "b \"c", "b\\\nc", "b\\", "b\rc")
-  ) fails ZoneError { line: 2, .. }
+  ) fails ZoneError { place: Place { line: 2, .. }, .. }
 }
 
 table Piece | text: Str {
@@ -55,5 +55,5 @@ test "the lines hold every byte of the file" (pieces: List<Piece>) {
 }
 
 test "a line that begins with ( is refused, since it's unclear whether it has an owner" {
-  expect words_of("(a TXT b)") fails ZoneError { line: 1, .. }
+  expect words_of("(a TXT b)") fails ZoneError { place: Place { line: 1, .. }, .. }
 }

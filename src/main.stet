@@ -8,7 +8,7 @@ import ./directory
 import ./division { NoAddress }
 import ./expansions { Expansions, NoDirectory, Unreadable }
 import ./lifetimes { Ttl, ttl_help }
-import ./lines { Place, ZoneError }
+import ./lines { ZoneError }
 import ./names { Name }
 import ./outputs
 import ./reader
@@ -135,7 +135,7 @@ fn split(zone: cli.File, subdomain: Str, options: Split) {
     fail not_written(e)
   }
 
-  written_out = files.written_out.map(place => warnings.written_out(spell_place(zone, place)))
+  written_out = files.written_out.map(place => warnings.written_out(place.spell("{zone}")))
   for warning in written_out + warnings.about(files.parent.records, files.child.records, request) {
     io.print_error("zonesplit: warning: {warning}")
   }
@@ -213,10 +213,8 @@ fn gather(zone: cli.File, text: [u8], folder: cli.File?) -> Expansions {
 }
 
 fn mistake_in(zone: cli.File, error: ZoneError) -> Failure {
-  refused("{spell_place(zone, error.place())}: {error.message}")
+  refused("{error.place.spell("{zone}")}: {error.message}")
 }
-
-fn spell_place(zone: cli.File, place: Place) -> Text { "{place.file else "{zone}"}:{place.line}" }
 
 fn refused(message: Str) -> Failure { Failure { cause: :refused, message } }
 

@@ -357,7 +357,7 @@ fn Case.check(self) {
 
   expect is_valid
   @expect_files(sample, files.parent.text, files.child.text)
-  warned = files.written_out.map(place => "{place.file else "in"}:{place.line}")
+  warned = files.written_out.map(place => place.spell("in"))
   @expect_directives(sample, files.parent.text, files.child.text, warned)
 
   if @order.default_ttl is not none {

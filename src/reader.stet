@@ -70,13 +70,13 @@ pub fn Context.advance(edit self, meaning: Meaning) {
 }
 
 // The zone, or what a directive yields, while it's being read.
-type Unread { id: Int, file: Text?, reversed_lines: List<Line>, outer_origin: Name? }
+type Unread { id: Int, reversed_lines: List<Line>, outer_origin: Name? }
 
 // `origin` applies until the file's first $ORIGIN. `yields` has to cover its $INCLUDE and $GENERATE
 // lines.
 pub fn read(file: [u8], origin: Name?, yields: Expansions = expansions.empty) -> List<Entry> {
   var entries = List<Entry>(), context = Context { origin }, next_id = zone_id + 1
-  var open: List<Unread> = [unread(zone_id, none, lines.read(file), origin)]
+  var open: List<Unread> = [unread(zone_id, lines.read(file), origin)]
   loop {
     edit current = open[open.size - 1]
     source_id = current.id
@@ -89,12 +89,9 @@ pub fn read(file: [u8], origin: Name?, yields: Expansions = expansions.empty) ->
       continue
     }
 
-    meaning = read_line(line, context, next_id, current.file) catch e {
-      fail e.in_file(current.file)
-    }
-
+    meaning = read_line(line, context, next_id)
     if meaning is :start(source, _) {
-      open.push(begin(source, line, yields, context.origin))
+      open.push(unread(source.id, yielded_lines(line, yields), context.origin))
       next_id += 1
     }
 
@@ -103,26 +100,19 @@ pub fn read(file: [u8], origin: Name?, yields: Expansions = expansions.empty) ->
   }
 }
 
-fn begin(source: Source, line: Line, yields: Expansions, outer_origin: Name?) -> Unread {
-  from yields
+fn yielded_lines(directive: Line, yields: Expansions) -> List<Line> {
+  expansion =
+    yields.of_line(directive) else fail directive.error("what the line yields wasn't gathered")
 
-  place = source.place
-  expansion = yields.of_line(line) else fail place.error("what the line yields wasn't gathered")
-  file = expansion.file else place.file
-  found = (if expansion.file is none {
-    lines.read_generated(expansion.text, place.line)
-  } else {
-    lines.read(expansion.text)
-  }) catch e {
-    fail e.in_file(file)
+  match expansion {
+    :included(file, text) => lines.read(text, file)
+    :generated(text) => lines.read_generated(text, directive.file, directive.number)
   }
-
-  unread(source.id, file, found, outer_origin)
 }
 
-fn unread(id: Int, take file: Text?, take lines: List<Line>, take outer_origin: Name?) -> Unread {
+fn unread(id: Int, take lines: List<Line>, take outer_origin: Name?) -> Unread {
   lines.reverse()
-  Unread { id, file, reversed_lines: lines, outer_origin }
+  Unread { id, reversed_lines: lines, outer_origin }
 }
 
 pub fn records_in(entries: [Entry]) -> List<Record> {
@@ -145,19 +135,16 @@ pub spec fn comments_of(entries: [Entry]) -> [Comment] {
   entries.flat_map(entry => entry.line.comments.map(comment => copy comment))
 }
 
-// `next_id` and `file` are for a line that yields others.
-fn read_line(line: Line, context: Context, next_id: Int, file: Text?) -> Meaning {
+// `next_id` is for a line that yields others.
+fn read_line(line: Line, context: Context, next_id: Int) -> Meaning {
   words = line.words.map(word => word.text)
   if words.is_empty() { return :nothing }
-  if line.is_directive() {
-    source = Source { id: next_id, place: Place { file, line: line.number } }
-    return read_directive(line, words, context, source)
-  }
-
+  if line.is_directive() { return read_directive(line, words, context, next_id) }
   read_record(line, words, context)
 }
 
-fn read_directive(line: Line, words: [[u8]], context: Context, source: Source) -> Meaning {
+fn read_directive(line: Line, words: [[u8]], context: Context, next_id: Int) -> Meaning {
+  source = Source { id: next_id, place: line.place() }
   directive = words[0].upper_ascii().utf8_lossy()
   match directive {
     "$ORIGIN" | "$TTL" if words.size != 2 => fail line.error("{directive} takes one value")

@@ -105,7 +105,7 @@ test "a line that can't be understood is refused, with its number and the reason
     ("a 5 CNAME b..c", "empty label"),
   )
   _ = resolved("; first\n{line}\n") catch ZoneError(e) {
-    expect e.line == 2 and e.message.contains(reason)
+    expect e.place.line == 2 and e.message.contains(reason)
     return
   }
 
