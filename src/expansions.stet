@@ -26,8 +26,19 @@ pub data Unreadable { mistake: ZoneError }
 // There's no folder to include a file from.
 pub data NoDirectory {}
 
-type Directive { words: List<u8>, place: Place, kind: Kind }
-type Kind = include(file: List<u8>) | generate(Generator)
+// The words of an $INCLUDE line, as they're written.
+pub data Include { file: [u8], origin: [u8]? }
+
+pub fn read_include(line: Line) -> Include {
+  if line.words.size is not 2 | 3 or line.words[1].text == `""`.bytes {
+    fail line.error("$INCLUDE takes FILE [ORIGIN]")
+  }
+
+  Include { file: line.words[1].text, origin: line.words.get(2)?.text }
+}
+
+type Directive { words: List<u8>, place: Place, operands: Operands }
+type Operands = include(file: List<u8>) | generate(Generator)
 
 type Gathered { expansion: Expansion, id: FileId?, line_count: Int, inner: List<Directive> }
 
@@ -84,7 +95,7 @@ fn expand(
   lines_left: Int,
   read_file: fn([u8]) -> Included fails NoDirectory | Outside | io.Error,
 ) -> Gathered {
-  match directive.kind {
+  match directive.operands {
     :generate(generator) => {
       line_count = generator.line_count()
       check_room(directive, line_count, lines_left)
@@ -117,8 +128,8 @@ fn directives_in(text: [u8], file: Str?) -> List<Directive> {
 
   var directives = List<Directive>()
   for line in lines.read(text, file) {
-    kind = read_kind(line) else continue
-    directives.push(Directive { words: words_of(line), place: line.place(), kind })
+    operands = read_operands(line) else continue
+    directives.push(Directive { words: words_of(line), place: line.place(), operands })
   }
 
   directives
@@ -128,13 +139,10 @@ fn may_name_directive(text: [u8]) -> Bool {
   ["INCLUDE", "GENERATE"].any(name => text.first_items(name.size).equals_no_case_ascii(name))
 }
 
-fn read_kind(line: Line) -> Kind? {
+// Returns none unless it's an $INCLUDE or $GENERATE line.
+fn read_operands(line: Line) -> Operands? {
   first = (try line.words.first()).text
   if first.equals_no_case_ascii("$GENERATE") { return :generate(generator.parse(line)) }
   if not first.equals_no_case_ascii("$INCLUDE") { return none }
-  if line.words.size is not 2 | 3 or line.words[1].text == `""`.bytes {
-    fail line.error("$INCLUDE takes FILE [ORIGIN]")
-  }
-
-  :include(unquote(line.words[1].text))
+  :include(unquote(read_include(line).file))
 }

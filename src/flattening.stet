@@ -31,17 +31,14 @@ pub fn choose(entries: [Entry], origin: Name?, new: Delegation, boundary: Bounda
   var flattened = Flattened {}
   if entries.all(entry => entry.source_id == zone_id) { return flattened }
 
-  var context = Context { origin }, to_add = new.pointers + new.addresses
+  var context = Context(origin), to_add = new.pointers + new.addresses
   var undecided = List<Source>()  // The directives around this line that may still stay.
   for entry in entries {
     match entry.meaning {
       :start(source, _) => undecided.push(source)
       :end(_) => {
-        // Lines that are written out hand on their owner, as any others do.
         is_written_out = undecided.pop() is none
-        if is_written_out {
-          context.outer_owners[context.outer_owners.size - 1] = context.owner
-        }
+        if is_written_out { context.hand_on_owner() }
       }
       :record(record, states_ttl) => {
         moves = boundary.is_in_child(record)

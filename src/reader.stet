@@ -27,13 +27,15 @@ pub const zone_id = 0
 pub data Entry { line: Line, meaning: Meaning, source_id: Int }
 
 // What a line inherits from those above it.
-pub data Context {
-  origin: Name?,
-  owner: Name? = none,
-  default_ttl: Ttl? = none,
+pub type Context {
+  pub readonly origin: Name?,
+  pub readonly owner: Name? = none,
+  pub readonly default_ttl: Ttl? = none,
   last_ttl: Ttl? = none,
   outer_owners: List<Name?> = [],  // The owner at each `start` that hasn't ended.
 }
+
+pub fn Context.new(origin: Name?) -> Context { Context { origin } }
 
 // The lifetime of a record that states none. As in BIND, an SOA record that has nothing to inherit
 // uses its own last field.
@@ -69,13 +71,16 @@ pub fn Context.advance(edit self, meaning: Meaning) {
   }
 }
 
+// Makes the current owner outlast the next `end`, as it does if the directive is written out.
+pub fn Context.hand_on_owner(edit self) { @outer_owners[@outer_owners.size - 1] = @owner }
+
 // The zone, or what a directive yields, while it's being read.
 type Unread { id: Int, reversed_lines: List<Line>, outer_origin: Name? }
 
 // `origin` applies until the file's first $ORIGIN. `yields` has to cover its $INCLUDE and $GENERATE
 // lines.
 pub fn read(file: [u8], origin: Name?, yields: Expansions = expansions.empty) -> List<Entry> {
-  var entries = List<Entry>(), context = Context { origin }, next_id = zone_id + 1
+  var entries = List<Entry>(), context = Context(origin), next_id = zone_id + 1
   var open: List<Unread> = [unread(zone_id, lines.read(file), origin)]
   loop {
     edit current = open[open.size - 1]
@@ -150,7 +155,8 @@ fn read_directive(line: Line, words: [[u8]], context: Context, next_id: Int) -> 
     "$ORIGIN" | "$TTL" if words.size != 2 => fail line.error("{directive} takes one value")
     "$ORIGIN" => :origin(read_name(line, words[1], context))
     "$TTL" => :default_ttl(read_ttl(line, words[1]))
-    "$INCLUDE" if words.size == 3 => :start(source, read_name(line, words[2], context))
+    "$INCLUDE" if expansions.read_include(line).origin is some(word) =>
+      :start(source, read_name(line, word, context))
     "$INCLUDE" | "$GENERATE" => :start(source, context.origin)
     else => fail line.error("{directive} isn't a known directive")
   }

@@ -16,7 +16,7 @@ pub type Writer {
 }
 
 pub fn Writer.new(origin: Name?, newline: Str) -> Writer {
-  Writer { context: Context { origin }, newline }
+  Writer { context: Context(origin), newline }
 }
 
 pub fn Writer.copy_entry(edit self, entry: Entry) {
