@@ -1,7 +1,7 @@
 // Decides which comments go in which file, so that the layout can be checked against it.
 import ./blocks { group, lines_of }
 import ./division { Boundary }
-import ./flattening { Flattened }
+import ./writing_out { WrittenOut }
 import ./names { Name }
 import ./reader { Comment, Entry, comments_in, comments_of }
 
@@ -14,7 +14,7 @@ pub fn delegation_note(subdomain: Name) -> Comment {
 }
 
 // The parent's share includes the comments of the files that it still includes.
-pub fn divide(entries: [Entry], boundary: Boundary, flattened: Flattened) -> Shares {
+pub fn divide(entries: [Entry], boundary: Boundary, written_out: WrittenOut) -> Shares {
   claim loses_none(comments_of(entries), result.parent, result.child)
 
   (blocks, tail) = group(entries)
@@ -32,7 +32,7 @@ pub fn divide(entries: [Entry], boundary: Boundary, flattened: Flattened) -> Sha
     if at == first_moved { parent.push(delegation_note(boundary.subdomain)) }
     if boundary.is_in_parent(block.record) { parent.extend(own) }
     if boundary.is_in_child(block.record) {
-      child.extend(comments_in(block.lead_in.filter(entry => not flattened.hides(entry))) + own)
+      child.extend(comments_in(block.lead_in.filter(entry => not written_out.hides(entry))) + own)
     }
   }
 

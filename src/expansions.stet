@@ -12,7 +12,7 @@ pub type Expansion = included(file: Text, text: List<u8>) | generated(text: List
 
 pub type Expansions { by_words: Map<List<u8>, Gathered> = Map() }
 
-pub const empty = Expansions {}
+pub const no_expansions = Expansions {}
 
 pub fn Expansions.of_line(self, line: Line) -> read Expansion? {
   from self
@@ -44,14 +44,14 @@ type Gathered { expansion: Expansion, id: FileId?, line_count: Int, inner: List<
 
 type Visit = enter(Directive) | leave(FileId)
 
-// `read_file` is given each FILE, and `zone_id` is the zone's own file.
+// `read_file` is given each FILE, and `zone_file_id` is the zone's own file.
 pub fn gather(
   zone: [u8],
-  zone_id: FileId?,
+  zone_file_id: FileId?,
   read_file: fn([u8]) -> Included fails NoDirectory | Outside | io.Error,
 ) -> Expansions {
   var found = Expansions {}, open = Set<FileId>(), lines_left = max_lines
-  if zone_id is some(id) { open.add(id) }
+  if zone_file_id is some(id) { open.add(id) }
   var visits = directives_in(zone, none).reversed().map(directive => Visit.enter(directive))
   while visits.pop() is some(visit) {
     match visit {

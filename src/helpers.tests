@@ -61,7 +61,7 @@ pub fn resolved(
 
 // Splits proj.org from a zone for org, and gives it the name server a.net.
 pub fn split_org(file: [u8], included: [(Text, Text)] = [], default_ttl: Ttl? = none) -> Files {
-  yields = gathered(file, included)
-  entries = reader.read(file, name("org"), yields)
-  splitter.split(entries, name("org"), request_for([server("a.net")]), yields, default_ttl)
+  expansions = gathered(file, included)
+  entries = reader.read(file, name("org"), expansions)
+  splitter.split(entries, name("org"), request_for([server("a.net")]), expansions, default_ttl)
 }

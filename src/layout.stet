@@ -3,7 +3,7 @@ import ./blocks { Block, begins_with_indented_comment, group }
 import ./comments { delegation_note }
 import ./delegation { Delegation }
 import ./division { Boundary }
-import ./flattening { Flattened }
+import ./writing_out { WrittenOut }
 import ./lifetimes { Ttl }
 import ./lines { Line }
 import ./names { Name }
@@ -42,22 +42,22 @@ pub fn parent_file(
   origin: Name?,
   new: Delegation,
   boundary: Boundary,
-  flattened: Flattened,
+  written_out: WrittenOut,
 ) -> List<u8> {
   (blocks, tail) = group(entries)
   first_moved = blocks.find_where(block => boundary.is_in_child(block.record))
   var page = Page { writer: Writer(origin, newline_of(entries)) }
   for at, block in blocks {
-    page.keep(block.lead_in, flattened)
+    page.keep(block.lead_in, written_out)
     if at == first_moved { page.add_delegation(new) }
     if boundary.is_in_parent(block.record) {
-      page.keep(block.own, flattened)
+      page.keep(block.own, written_out)
     } else {
       page.has_gap = true
     }
   }
 
-  page.keep(tail, flattened)
+  page.keep(tail, written_out)
   page.writer.text
 }
 
@@ -67,28 +67,28 @@ fn Page.add_delegation(edit self, new: Delegation) {
 }
 
 // Gives the parent lines that follow one another in the original.
-fn Page.keep(edit self, entries: [Entry], flattened: Flattened) {
+fn Page.keep(edit self, entries: [Entry], written_out: WrittenOut) {
   if entries.is_empty() { return }
-  @close_gap(stranded: leading_written_out(entries, flattened), below: entries)
-  for entry in entries { @keep_line(entry, flattened) }
+  @close_gap(stranded: leading_written_out(entries, written_out), below: entries)
+  for entry in entries { @keep_line(entry, written_out) }
   @has_gap = false
 }
 
 // If the entries begin with a directive that's written out, returns it and the comments above it.
-fn leading_written_out(entries: [Entry], flattened: Flattened) -> [Entry] {
+fn leading_written_out(entries: [Entry], written_out: WrittenOut) -> [Entry] {
   from entries
 
   at = entries.find_where(entry => not entry.line.is_comment()) else return []
-  is_written_out = entries[at].meaning is :start(_, _) and flattened.has_edge_at(entries[at])
+  is_written_out = entries[at].meaning is :start(_, _) and written_out.has_edge_at(entries[at])
   if is_written_out { entries[..at + 1] } else { [] }
 }
 
 // Copies the line, unless a directive that stays yields it, or it's an edge of what's written out.
 // After a gap, blank lines in a row become one.
-fn Page.keep_line(edit self, entry: Entry, flattened: Flattened) {
-  if flattened.hides(entry) {
+fn Page.keep_line(edit self, entry: Entry, written_out: WrittenOut) {
+  if written_out.hides(entry) {
     @writer.pass_over(entry)
-  } else if flattened.has_edge_at(entry) and entry.meaning is :start(_, origin) | :end(origin) {
+  } else if written_out.has_edge_at(entry) and entry.meaning is :start(_, origin) | :end(origin) {
     @mark_edge(entry.line, origin)
   } else if @has_gap and entry.line.is_blank() {
     @writer.end_paragraph()
@@ -111,7 +111,7 @@ pub fn child_file(
   entries: [Entry],
   new: Delegation,
   boundary: Boundary,
-  flattened: Flattened,
+  written_out: WrittenOut,
   default_ttl: Ttl?,
 ) -> List<u8> {
   var writer = Writer(none, newline_of(entries))
@@ -124,7 +124,7 @@ pub fn child_file(
   var page = Page { writer }
   for block in blocks {
     if boundary.is_in_child(block.record) {
-      page.move_in(block, flattened, may_change_default: default_ttl is none)
+      page.move_in(block, written_out, may_change_default: default_ttl is none)
     } else {
       page.has_gap = true
     }
@@ -135,8 +135,8 @@ pub fn child_file(
 
 // Gives the child a record. Loose comments may be about either zone, so both files get those that
 // lead up to it.
-fn Page.move_in(edit self, block: Block, flattened: Flattened, may_change_default: Bool) {
-  lead_in = block.lead_in.filter(entry => not flattened.hides(entry))
+fn Page.move_in(edit self, block: Block, written_out: WrittenOut, may_change_default: Bool) {
+  lead_in = block.lead_in.filter(entry => not written_out.hides(entry))
   @close_gap(stranded: lead_in, below: block.own)
   for entry in lead_in {
     if entry.line.is_blank() { @writer.end_paragraph() }

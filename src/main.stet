@@ -115,9 +115,9 @@ fn split(zone: cli.File, subdomain: Str, options: Split) {
   default_ttl = options.default_ttl.map(text => read_ttl("--default-ttl", text))
 
   file = read_zone(zone)
-  yields = gather(zone, file, options.directory)
-  entries = reader.read(file, origin, yields) catch e { fail mistake_in(zone, e) }
-  files = splitter.split(entries, origin, request, yields, default_ttl) catch e {
+  expansions = gather(zone, file, options.directory)
+  entries = reader.read(file, origin, expansions) catch e { fail mistake_in(zone, e) }
+  files = splitter.split(entries, origin, request, expansions, default_ttl) catch e {
     fail match e {
       Refusal { message } => refused(message)
       NoAddress { server } => refused(
@@ -154,8 +154,8 @@ fn print_records(zone: cli.File, options: Records) {
 
   origin = options.origin.map(read_name)
   file = read_zone(zone)
-  yields = gather(zone, file, options.directory)
-  entries = reader.read(file, origin, yields) catch e { fail mistake_in(zone, e) }
+  expansions = gather(zone, file, options.directory)
+  entries = reader.read(file, origin, expansions) catch e { fail mistake_in(zone, e) }
   io.with_stdout(add => {
     for record in reader.records_in(entries) { add(record.spell(none) + ['\n']) }
   }) catch e {

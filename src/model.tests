@@ -323,8 +323,8 @@ fn Case.expect_comments(self, sample: Sample, parent: [u8], child: [u8]) {
 
 // The record that each comment is about, to someone who reads the new file by the same rules.
 fn subjects_in(file: [u8], origin: Name?, included: [(Text, Text)] = []) -> Map<Text, Text> {
-  yields = gathered(file, included)
-  entries = reader.read(file, origin, yields)
+  expansions = gathered(file, included)
+  entries = reader.read(file, origin, expansions)
   (found, _) = blocks.group(entries)
   var about = Map<Text, Text>()
   for block in found {
@@ -348,9 +348,9 @@ fn Case.check(self) {
   }
 
   is_valid = @order.is_valid(rows_in(@steps))
-  yields = gathered(sample.text, sample.files)
-  entries = reader.read(sample.text, @origin(), yields)
-  files = splitter.split(entries, @origin(), request, yields, @order.default_ttl) catch _ {
+  expansions = gathered(sample.text, sample.files)
+  entries = reader.read(sample.text, @origin(), expansions)
+  files = splitter.split(entries, @origin(), request, expansions, @order.default_ttl) catch _ {
     expect not is_valid
     return
   }
@@ -361,7 +361,7 @@ fn Case.check(self) {
   @expect_directives(sample, files.parent.text, files.child.text, warned)
 
   if @order.default_ttl is not none {
-    plain = splitter.split(entries, @origin(), request, yields)
+    plain = splitter.split(entries, @origin(), request, expansions)
     expect files.parent.text == plain.parent.text and files.written_out == plain.written_out
   }
 }

@@ -1,6 +1,6 @@
 // Works out what each line of a zone file means (RFC 1035, section 5, and RFC 2308, section 4).
 import addr
-import ./expansions { Expansions }
+import ./expansions { Expansions, no_expansions, read_include }
 import ./kinds
 import ./lifetimes { Ttl, ttl_help }
 import ./lines { Line, Place }
@@ -21,9 +21,9 @@ pub type Comment = List<u8>
 // Each $INCLUDE or $GENERATE line that's read gets the next number, from 1.
 pub data Source { id: Int, place: Place }
 
-pub const zone_id = 0
+pub const zone_source_id = 0
 
-// `source_id` is that of the directive that yielded the line, or else `zone_id`.
+// `source_id` is that of the directive that yielded the line, or else `zone_source_id`.
 pub data Entry { line: Line, meaning: Meaning, source_id: Int }
 
 // What a line inherits from those above it.
@@ -77,16 +77,16 @@ pub fn Context.hand_on_owner(edit self) { @outer_owners[@outer_owners.size - 1] 
 // The zone, or what a directive yields, while it's being read.
 type Unread { id: Int, reversed_lines: List<Line>, outer_origin: Name? }
 
-// `origin` applies until the file's first $ORIGIN. `yields` has to cover its $INCLUDE and $GENERATE
-// lines.
-pub fn read(file: [u8], origin: Name?, yields: Expansions = expansions.empty) -> List<Entry> {
-  var entries = List<Entry>(), context = Context(origin), next_id = zone_id + 1
-  var open: List<Unread> = [unread(zone_id, lines.read(file), origin)]
+// `origin` applies until the file's first $ORIGIN. `expansions` has to cover its $INCLUDE and
+// $GENERATE lines.
+pub fn read(file: [u8], origin: Name?, expansions: Expansions = no_expansions) -> List<Entry> {
+  var entries = List<Entry>(), context = Context(origin), next_id = zone_source_id + 1
+  var open: List<Unread> = [unread(zone_source_id, lines.read(file), origin)]
   loop {
     edit current = open[open.size - 1]
     source_id = current.id
     line = current.reversed_lines.pop() else {
-      if source_id == zone_id { return entries }
+      if source_id == zone_source_id { return entries }
       end = Meaning.end(current.outer_origin)
       _ = open.pop()
       context.advance(end)
@@ -96,7 +96,7 @@ pub fn read(file: [u8], origin: Name?, yields: Expansions = expansions.empty) ->
 
     meaning = read_line(line, context, next_id)
     if meaning is :start(source, _) {
-      open.push(unread(source.id, yielded_lines(line, yields), context.origin))
+      open.push(unread(source.id, yielded_lines(line, expansions), context.origin))
       next_id += 1
     }
 
@@ -105,9 +105,9 @@ pub fn read(file: [u8], origin: Name?, yields: Expansions = expansions.empty) ->
   }
 }
 
-fn yielded_lines(directive: Line, yields: Expansions) -> List<Line> {
+fn yielded_lines(directive: Line, expansions: Expansions) -> List<Line> {
   expansion =
-    yields.of_line(directive) else fail directive.error("what the line yields wasn't gathered")
+    expansions.of_line(directive) else fail directive.error("what the line yields wasn't gathered")
 
   match expansion {
     :included(file, text) => lines.read(text, file)
@@ -155,7 +155,7 @@ fn read_directive(line: Line, words: [[u8]], context: Context, next_id: Int) -> 
     "$ORIGIN" | "$TTL" if words.size != 2 => fail line.error("{directive} takes one value")
     "$ORIGIN" => :origin(read_name(line, words[1], context))
     "$TTL" => :default_ttl(read_ttl(line, words[1]))
-    "$INCLUDE" if expansions.read_include(line).origin is some(word) =>
+    "$INCLUDE" if read_include(line).origin is some(word) =>
       :start(source, read_name(line, word, context))
     "$INCLUDE" | "$GENERATE" => :start(source, context.origin)
     else => fail line.error("{directive} isn't a known directive")

@@ -2,8 +2,8 @@
 import ./comments { loses_none }
 import ./delegation { Request }
 import ./division { has_glue }
-import ./expansions { Expansions }
-import ./flattening
+import ./expansions { Expansions, no_expansions }
+import ./writing_out
 import ./layout
 import ./lifetimes { Ttl }
 import ./lines { Place }
@@ -26,13 +26,13 @@ pub type ZoneFile {
 // `written_out` is the directives that the parent no longer has.
 pub data Files { parent: ZoneFile, child: ZoneFile, written_out: List<Place> }
 
-// `origin` applies until the first $ORIGIN, in the original and in the new parent. `yields`
+// `origin` applies until the first $ORIGIN, in the original and in the new parent. `expansions`
 // is what the entries were read with. `default_ttl` is for the child's only $TTL line.
 pub fn split(
   entries: [Entry],
   origin: Name?,
   request: Request,
-  yields: Expansions = expansions.empty,
+  expansions: Expansions = no_expansions,
   default_ttl: Ttl? = none,
 ) -> Files {
   // A split is refused exactly when it couldn't work.
@@ -98,20 +98,23 @@ pub fn split(
   // The new SOA record isn't counted a second time, as a pointer or an address.
   prove not rules.is_added_to_both(new.soa, records, request)
 
-  flattened = flattening.choose(entries, origin, new, halves.boundary)
-  parent =
-    read_back(layout.parent_file(entries, origin, new, halves.boundary, flattened), origin, yields)
+  written_out = writing_out.choose(entries, origin, new, halves.boundary)
+  parent = read_back(
+    layout.parent_file(entries, origin, new, halves.boundary, written_out),
+    origin,
+    expansions,
+  )
 
   // With nothing gathered, a child that had an $INCLUDE or a $GENERATE couldn't be read.
-  child_text = layout.child_file(entries, new, halves.boundary, flattened, default_ttl)
-  child = read_back(child_text, none, expansions.empty)
+  child_text = layout.child_file(entries, new, halves.boundary, written_out, default_ttl)
+  child = read_back(child_text, none, no_expansions)
 
   // The layout isn't proved, so each file has to read back as exactly its share.
   if parent.records != halves.parent or child.records != halves.child {
     panic("a new file doesn't read back as the records that it should hold")
   }
 
-  shares = comments.divide(entries, halves.boundary, flattened)
+  shares = comments.divide(entries, halves.boundary, written_out)
   if parent.comments != shares.parent or child.comments != shares.child {
     panic("a new file doesn't read back with the comments that it should hold")
   }
@@ -120,7 +123,7 @@ pub fn split(
     panic("the child doesn't read back with the one $TTL line that was asked for")
   }
 
-  Files { parent, child, written_out: flattened.distinct_places() }
+  Files { parent, child, written_out: written_out.distinct_places() }
 }
 
 // The parent is the same, byte for byte, whether or not the child's default lifetime is chosen.
@@ -128,18 +131,18 @@ pub proof fn parent_ignores_default(
   entries: [Entry],
   origin: Name?,
   request: Request,
-  yields: Expansions,
+  expansions: Expansions,
   ttl: Ttl,
 ) {
-  claim if split(entries, origin, request, yields, ttl) returns chosen {
-    if split(entries, origin, request, yields, none) returns plain {
+  claim if split(entries, origin, request, expansions, ttl) returns chosen {
+    if split(entries, origin, request, expansions, none) returns plain {
       chosen.parent.text == plain.parent.text
     }
   }
 }
 
-fn read_back(take text: List<u8>, origin: Name?, yields: Expansions) -> ZoneFile {
-  entries = reader.read(text, origin, yields) catch _ {
+fn read_back(take text: List<u8>, origin: Name?, expansions: Expansions) -> ZoneFile {
+  entries = reader.read(text, origin, expansions) catch _ {
     panic("a new file isn't a valid zone file")
   }
 

@@ -54,8 +54,9 @@ test "the choice is made again for each line of a file that's written out" {
 
 test "a file is written out in a zone that has no origin" {
   zone = "org. 60 SOA ns.org. admin.org. 1 2 3 4 5\n$INCLUDE f proj.org.\n$INCLUDE g\n TXT c\n"
-  yields = gathered(zone, [("f", "@ TXT a"), ("g", "www.org. TXT b")])
-  files = split(reader.read(zone, none, yields), none, request_for([server("a.net")]), yields)
+  expansions = gathered(zone, [("f", "@ TXT a"), ("g", "www.org. TXT b")])
+  files =
+    split(reader.read(zone, none, expansions), none, request_for([server("a.net")]), expansions)
   expect written_out(files) == ["zone:2"]
   expect files.parent.text.ends_with("$INCLUDE g\norg. TXT c\n")
 }

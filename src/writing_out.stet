@@ -3,13 +3,13 @@ import ./delegation { Delegation }
 import ./division { Boundary }
 import ./lines { Place }
 import ./names { Name }
-import ./reader { Context, Entry, Source, zone_id }
+import ./reader { Context, Entry, Source, zone_source_id }
 
 // The directives that are written out, by their ids, in the order that they're read.
-pub type Flattened { places: Map<Int, Place> = Map() }
+pub type WrittenOut { places: Map<Int, Place> = Map() }
 
 // Whether the line is a directive that's written out, or is the end of what one yields.
-pub fn Flattened.has_edge_at(self, entry: Entry) -> Bool {
+pub fn WrittenOut.has_edge_at(self, entry: Entry) -> Bool {
   match entry.meaning {
     :start(source, _) => @places.has(source.id)
     :end(_) => @places.has(entry.source_id)
@@ -18,18 +18,18 @@ pub fn Flattened.has_edge_at(self, entry: Entry) -> Bool {
 }
 
 // Whether a directive that stays yields the line, which is then copied to neither file.
-pub fn Flattened.hides(self, entry: Entry) -> Bool {
-  entry.source_id != zone_id and not @places.has(entry.source_id)
+pub fn WrittenOut.hides(self, entry: Entry) -> Bool {
+  entry.source_id != zone_source_id and not @places.has(entry.source_id)
 }
 
 // A line in a file that's included twice is listed once.
-pub fn Flattened.distinct_places(self) -> List<Place> { Set.of(@places.values()).keys() }
+pub fn WrittenOut.distinct_places(self) -> List<Place> { Set.of(@places.values()).keys() }
 
 // It follows what each line would inherit in the parent. A record that moves, or that would mean
 // something else there, has every directive around it written out.
-pub fn choose(entries: [Entry], origin: Name?, new: Delegation, boundary: Boundary) -> Flattened {
-  var flattened = Flattened {}
-  if entries.all(entry => entry.source_id == zone_id) { return flattened }
+pub fn choose(entries: [Entry], origin: Name?, new: Delegation, boundary: Boundary) -> WrittenOut {
+  var written_out = WrittenOut {}
+  if entries.all(entry => entry.source_id == zone_source_id) { return written_out }
 
   var context = Context(origin), to_add = new.pointers + new.addresses
   var undecided = List<Source>()  // The directives around this line that may still stay.
@@ -44,7 +44,7 @@ pub fn choose(entries: [Entry], origin: Name?, new: Delegation, boundary: Bounda
         moves = boundary.is_in_child(record)
         inherits_another_owner = entry.line.is_indented() and context.owner != record.owner
         if moves or inherits_another_owner or context.needs_ttl(record, states_ttl) {
-          for source in undecided { flattened.places[source.id] = source.place }
+          for source in undecided { written_out.places[source.id] = source.place }
           undecided.clear()
         }
 
@@ -63,5 +63,5 @@ pub fn choose(entries: [Entry], origin: Name?, new: Delegation, boundary: Bounda
     context.advance(entry.meaning)
   }
 
-  flattened
+  written_out
 }
