@@ -1,5 +1,5 @@
 // Decides which records go in which file.
-import ./delegation { Delegation }
+import ./delegation { Delegation, Refusal }
 import ./names { Name }
 import ./records { Record, belongs_to }
 
@@ -10,6 +10,12 @@ pub data Boundary { subdomain: Name, servers: Set<Name> }
 
 // Nobody could reach this name server, since the parent would have no address for it.
 pub data NoAddress { server: Name }
+
+pub fn NoAddress.refusal(self) -> Refusal {
+  Refusal {
+    message: "the name server {@server} is inside the subdomain, and has no address: add one to the zone, or use --ns NAME=ADDRESS",
+  }
+}
 
 pub fn Boundary.is_in_child(self, record: Record) -> Bool { record.moves_with(@subdomain) }
 

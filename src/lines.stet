@@ -13,6 +13,8 @@ pub fn Place.spell(self, zone: Str) -> Text { "{@file else zone}:{@line}" }
 // A mistake in a zone file.
 pub data ZoneError { place: Place, message: Text }
 
+pub fn ZoneError.spell(self, zone: Str) -> Text { "{@place.spell(zone)}: {@message}" }
+
 pub fn Place.error(self, message: Str) -> ZoneError { ZoneError { place: self, message } }
 
 // A word with its quotes and escapes, and its offset in its line's text.

@@ -3,16 +3,15 @@ import addr
 import cli
 import io
 import system
-import ./delegation { Refusal, Request, Server }
+import ./delegation { Request, Server }
 import ./directory
-import ./division { NoAddress }
 import ./expansions { Expansions, NoDirectory, Unreadable }
 import ./lifetimes { Ttl, ttl_help }
 import ./lines { ZoneError }
 import ./names { Name }
 import ./outputs
-import ./reader
-import ./splitter
+import ./reader { Entry }
+import ./splitter { Files }
 import ./warnings
 
 // Nothing is ever overwritten or removed.
@@ -86,7 +85,7 @@ fn run(command: Command) {
   }
 }
 
-fn split(zone: cli.File, subdomain: Str, options: Split) {
+fn split(file: cli.File, subdomain: Str, options: Split) {
   // Each text goes to the path that was given for it, and a split that succeeds has saved both.
   claim before outputs.save_both(parent, _, child, _) {
     identical(parent, options.parent.path()) and identical(child, options.child.path())
@@ -99,31 +98,15 @@ fn split(zone: cli.File, subdomain: Str, options: Split) {
 
   claim before gather(_, _, folder) { identical(folder, options.directory) }
 
-  is_one_file = outputs.is_one_file(options.parent.path(), options.child.path()) catch e {
-    fail not_written(e)
-  }
-
-  if is_one_file { fail bad_argument("--parent and --child name the same file") }
-
+  check_outputs(options)
   origin = options.origin.map(read_name)
-  request = Request {
-    subdomain: read_name(subdomain),
-    servers: options.servers.map(read_server),
-    ttl: options.ttl.map(text => read_ttl("--ttl", text)),
-  }
-
+  request = read_request(subdomain, options)
   default_ttl = options.default_ttl.map(text => read_ttl("--default-ttl", text))
 
-  file = read_zone(zone)
-  expansions = gather(zone, file, options.directory)
-  entries = reader.read(file, origin, expansions) catch e { fail mistake_in(zone, e) }
-  files = splitter.split(entries, origin, request, expansions, default_ttl) catch e {
-    fail match e {
-      Refusal { message } => refused(message)
-      NoAddress { server } => refused(
-        "the name server {server} is inside the subdomain, and has no address: add one to the zone, or use --ns NAME=ADDRESS"
-      )
-    }
+  zone = load_zone(file, options.directory)
+  entries = zone.entries(origin)
+  files = splitter.split(entries, origin, request, zone.expansions, default_ttl) catch e {
+    fail refused(e.message)
   }
 
   outputs.save_both(
@@ -135,8 +118,19 @@ fn split(zone: cli.File, subdomain: Str, options: Split) {
     fail not_written(e)
   }
 
-  written_out = files.written_out.map(place => warnings.written_out(place.spell("{zone}")))
-  for warning in written_out + warnings.about(files.parent.records, files.child.records, request) {
+  report(files, request, zone.name, options)
+}
+
+fn check_outputs(options: Split) {
+  is_one_file = outputs.is_one_file(options.parent.path(), options.child.path()) catch e {
+    fail not_written(e)
+  }
+
+  if is_one_file { fail bad_argument("--parent and --child name the same file") }
+}
+
+fn report(files: Files, request: Request, zone_name: Str, options: Split) {
+  for warning in warnings.about(files, request, zone_name) {
     io.print_error("zonesplit: warning: {warning}")
   }
 
@@ -149,17 +143,24 @@ fn split(zone: cli.File, subdomain: Str, options: Split) {
   io.write_stdout(summary) catch e { fail not_written(e) }
 }
 
-fn print_records(zone: cli.File, options: Records) {
+fn print_records(file: cli.File, options: Records) {
   claim before gather(_, _, folder) { identical(folder, options.directory) }
 
   origin = options.origin.map(read_name)
-  file = read_zone(zone)
-  expansions = gather(zone, file, options.directory)
-  entries = reader.read(file, origin, expansions) catch e { fail mistake_in(zone, e) }
+  zone = load_zone(file, options.directory)
+  entries = zone.entries(origin)
   io.with_stdout(add => {
     for record in reader.records_in(entries) { add(record.spell(none) + ['\n']) }
   }) catch e {
     fail not_written(e)
+  }
+}
+
+fn read_request(subdomain: Str, options: Split) -> Request {
+  Request {
+    subdomain: read_name(subdomain),
+    servers: options.servers.map(read_server),
+    ttl: options.ttl.map(text => read_ttl("--ttl", text)),
   }
 }
 
@@ -187,8 +188,17 @@ fn read_ttl(option: Str, text: Str) -> Ttl {
   lifetimes.parse(text) else fail bad_argument("{option} takes {ttl_help}")
 }
 
-fn read_zone(zone: cli.File) -> List<u8> {
-  io.read(zone.path()) catch e { fail bad_argument(e.unquoted()) }
+// All the text that a zone is read from. `name` is its file's, for messages.
+type Zone { name: Text, text: List<u8>, expansions: Expansions }
+
+fn load_zone(file: cli.File, folder: cli.File?) -> Zone {
+  text = io.read(file.path()) catch e { fail bad_argument(e.unquoted()) }
+  expansions = gather(file, text, folder)
+  Zone { name: "{file}", text, expansions }
+}
+
+fn Zone.entries(self, origin: Name?) -> List<Entry> {
+  reader.read(@text, origin, @expansions) catch e { fail refused(e.spell(@name)) }
 }
 
 fn gather(zone: cli.File, text: [u8], folder: cli.File?) -> Expansions {
@@ -206,14 +216,10 @@ fn gather(zone: cli.File, text: [u8], folder: cli.File?) -> Expansions {
     directory.read(folder else fail NoDirectory {}, file)
   }) catch e {
     fail match e {
-      ZoneError(mistake) => mistake_in(zone, mistake)
-      Unreadable { mistake } => bad_argument(mistake_in(zone, mistake).message)
+      ZoneError(mistake) => refused(mistake.spell("{zone}"))
+      Unreadable { mistake } => bad_argument(mistake.spell("{zone}"))
     }
   }
-}
-
-fn mistake_in(zone: cli.File, error: ZoneError) -> Failure {
-  refused("{error.place.spell("{zone}")}: {error.message}")
 }
 
 fn refused(message: Str) -> Failure { Failure { cause: :refused, message } }

@@ -93,7 +93,7 @@ pub fn split(
     division.points_to(name, records, new) == rules.is_pointed_to(name, records, request)
   }
 
-  halves = division.divide(records, new)
+  halves = division.divide(records, new) catch e { fail e.refusal() }
 
   // The new SOA record isn't counted a second time, as a pointer or an address.
   prove not rules.is_added_to_both(new.soa, records, request)

@@ -2,9 +2,21 @@
 import ./delegation { Request }
 import ./names { Name }
 import ./records { Record }
+import ./splitter { Files }
+
+// `zone_name` is that of the original's file.
+pub fn about(files: Files, request: Request, zone_name: Str) -> List<Text> {
+  files.written_out.map(place => about_written_out(place.spell(zone_name)))
+    + about_records(files.parent.records, files.child.records, request)
+}
+
+// `place` is the FILE:LINE of an $INCLUDE or $GENERATE line.
+fn about_written_out(place: Str) -> Text {
+  "{place}: this line is written out, so later edits to any included file won't take effect there"
+}
 
 // `parent` and `child` are the new files' records, which between them have all of the original's.
-pub fn about(parent: [Record], child: [Record], request: Request) -> List<Text> {
+fn about_records(parent: [Record], child: [Record], request: Request) -> List<Text> {
   soa = parent.first_where(record => record.kind == "SOA") else panic("the SOA record stays")
   var warnings = List<Text>()
   if parent.any(record => record.kind is "RRSIG" | "ZONEMD") {
@@ -35,11 +47,6 @@ pub fn about(parent: [Record], child: [Record], request: Request) -> List<Text> 
   }
 
   warnings
-}
-
-// `place` is the FILE:LINE of an $INCLUDE or $GENERATE line.
-pub fn written_out(place: Str) -> Text {
-  "{place}: this line is written out, so later edits to any included file won't take effect there"
 }
 
 // A zone that's signed after it's edited has its keys or their settings, but no signatures yet.

@@ -11,13 +11,13 @@ test "each doubtful case gets one warning" {
     ("", "ns1", "taken as a full name"),
     ("", "ns1.proj", "taken as a full name"),
   )
-  expect about(zone_with(lines), [], request_for([server(new_server)])) is [only]
+  expect about_records(zone_with(lines), [], request_for([server(new_server)])) is [only]
     and only.contains(warning)
 }
 
 test "a zone with signatures gets two" {
   zone = zone_with("@ RRSIG SOA 13 1 60 2 1 7 @ c2ln")
-  expect about(zone, [], request_for([server("a.net")])) is [first, second]
+  expect about_records(zone, [], request_for([server("a.net")])) is [first, second]
     and first.contains("signatures")
     and second.contains("DNSSEC")
 }
@@ -25,7 +25,7 @@ test "a zone with signatures gets two" {
 test "an ordinary split gets none" {
   zone = zone_with("ns A 192.0.2.1\nother NS a.net.\n DS 1 13 2 AB\nns.proj A 192.0.2.2")
   new_server = server(each("a.net", "ns.org", "ns.other.org", "ns.proj.org"))
-  expect about(zone, [], request_for([new_server])).is_empty()
+  expect about_records(zone, [], request_for([new_server])).is_empty()
 }
 
 test "a warning doesn't stop a split" with scenarios {
