@@ -3,9 +3,15 @@ import io
 
 // Whether the paths lead to one file, which needn't exist yet.
 pub fn is_one_file(first: Path, second: Path) -> Bool {
-  first.display() == second.display()
-    or io.is_same_file(first, second)
-    or (io.is_within(first, second) and io.is_within(second, first))
+  // One spelling is one file, even if looking it up would fail.
+  if first.display() == second.display() { return true }
+
+  // A file that exists may have names that share nothing, such as two hard links.
+  if io.is_same_file(first, second) { return true }
+
+  // For one that doesn't, only is_within will resolve the folders and links above it. Two paths are
+  // each within the other just when they resolve to the same.
+  io.is_within(first, second) and io.is_within(second, first)
 }
 
 // The child goes first, so a parent that has lost records never exists without it. A file that
