@@ -3,7 +3,8 @@ import ./blocks { group, lines_of }
 import ./division { Boundary }
 import ./writing_out { WrittenOut }
 import ./names { Name }
-import ./reader { Comment, Entry, comments_in, comments_of }
+import ./reader { Comment, Entry, comments_in }
+import ./rules { comments_of, loses_none }
 
 // Each file's comments, in order.
 pub data Shares { parent: List<Comment>, child: List<Comment> }
@@ -37,11 +38,4 @@ pub fn divide(entries: [Entry], boundary: Boundary, written_out: WrittenOut) -> 
   }
 
   Shares { parent: parent + comments_in(tail), child }
-}
-
-// Between them, the new files have each comment at least as often as the original does.
-pub spec fn loses_none(original: [Comment], parent: [Comment], child: [Comment]) -> Bool {
-  every comment: Comment {
-    original.count_of(comment) <= parent.count_of(comment) + child.count_of(comment)
-  }
 }

@@ -1,7 +1,8 @@
 // Decides which records go in which file.
 import ./delegation { Delegation, Refusal }
 import ./names { Name }
-import ./records { Record, belongs_to }
+import ./records { Record }
+import ./rules { belongs_to, has_glue, is_address_of, points_to, stays }
 
 pub data Division { parent: List<Record>, child: List<Record>, boundary: Boundary }
 
@@ -21,32 +22,6 @@ pub fn Boundary.is_in_child(self, record: Record) -> Bool { record.moves_with(@s
 
 pub fn Boundary.is_in_parent(self, record: Record) -> Bool {
   not record.moves_with(@subdomain) or (record.is_address() and @servers.has(record.owner))
-}
-
-pub spec fn is_address_of(record: Record, server: Name) -> Bool {
-  record.owner == server and (record.kind == "A" or record.kind == "AAAA")
-}
-
-// Each name server inside the subdomain that `parent` points to has an address there.
-pub spec fn has_glue(parent: [Record], subdomain: Name) -> Bool {
-  every pointer in parent {
-    if pointer.name_server() is some(server) and server.is_within(subdomain) {
-      any record in parent { is_address_of(record, server) }
-    }
-  }
-}
-
-// The new parent has an NS record that names this server.
-pub spec fn points_to(server: Name, zone: [Record], new: Delegation) -> Bool {
-  (any pointer in new.pointers + new.addresses { pointer.name_server() == server })
-    or any pointer in zone {
-      pointer.name_server() == server and not belongs_to(pointer, new.subdomain)
-    }
-}
-
-pub spec fn stays(record: Record, zone: [Record], new: Delegation) -> Bool {
-  not belongs_to(record, new.subdomain)
-    or (is_address_of(record, record.owner) and points_to(record.owner, zone, new))
 }
 
 pub fn divide(zone: [Record], new: Delegation) -> Division {

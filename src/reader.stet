@@ -6,6 +6,7 @@ import ./lifetimes { Ttl, ttl_help }
 import ./lines { Line, Place }
 import ./names { Name }
 import ./records { Field, Kind, Record, address_kind }
+import ./rules { comments_of }
 
 pub type Meaning =
   | record(Record, states_ttl: Bool)
@@ -133,10 +134,6 @@ pub fn records_in(entries: [Entry]) -> List<Record> {
 pub fn comments_in(entries: [Entry]) -> List<Comment> {
   claim result == comments_of(entries)
 
-  entries.flat_map(entry => entry.line.comments.map(comment => copy comment))
-}
-
-pub spec fn comments_of(entries: [Entry]) -> [Comment] {
   entries.flat_map(entry => entry.line.comments.map(comment => copy comment))
 }
 

@@ -2,6 +2,7 @@
 import addr { Addr }
 import ./lifetimes { Ttl }
 import ./names { Name }
+import ./rules { belongs_to }
 
 // A record's type, in capitals, such as MX.
 pub type Kind = Text
@@ -19,10 +20,6 @@ pub fn Record.moves_with(self, subdomain: Name) -> Bool {
   claim result == belongs_to(self, subdomain)
 
   if @kind == "DS" { @owner.is_below(subdomain) } else { @owner.is_within(subdomain) }
-}
-
-pub spec fn belongs_to(record: Record, subdomain: Name) -> Bool {
-  record.owner.is_within(subdomain) and not (record.kind == "DS" and record.owner == subdomain)
 }
 
 // The server that an NS record points to.

@@ -1,10 +1,28 @@
 // What a split has to do, in terms that only claims use. Keep these apart from the code that they
 // judge.
 import addr { Addr }
-import ./delegation { Request, Server }
-import ./division { is_address_of }
+import ./delegation { Delegation, Request, Server }
 import ./names { Name }
-import ./records { Record, belongs_to }
+import ./reader { Comment, Entry }
+import ./records { Record }
+
+// The record is inside the subdomain, and isn't one of the DS records at the subdomain's own name.
+pub spec fn belongs_to(record: Record, subdomain: Name) -> Bool {
+  record.owner.is_within(subdomain) and not (record.kind == "DS" and record.owner == subdomain)
+}
+
+pub spec fn is_address_of(record: Record, server: Name) -> Bool {
+  record.owner == server and (record.kind == "A" or record.kind == "AAAA")
+}
+
+// Each name server inside the subdomain that `parent` points to has an address there.
+pub spec fn has_glue(parent: [Record], subdomain: Name) -> Bool {
+  every pointer in parent {
+    if pointer.name_server() is some(server) and server.is_within(subdomain) {
+      any record in parent { is_address_of(record, server) }
+    }
+  }
+}
 
 // The zone has one SOA record, the subdomain is its to give, and the new servers could serve it.
 pub spec fn can_delegate(zone: [Record], request: Request) -> Bool {
@@ -150,4 +168,28 @@ pub spec fn holds_address(record: Record, address: Addr) -> Bool {
 
 spec fn is_of_family(record: Record, address: Addr) -> Bool {
   if address is :v4(_) { record.kind == "A" } else { record.kind == "AAAA" }
+}
+
+// The new parent has an NS record that names this server.
+pub spec fn points_to(server: Name, zone: [Record], new: Delegation) -> Bool {
+  (any pointer in new.pointers + new.addresses { pointer.name_server() == server })
+    or any pointer in zone {
+      pointer.name_server() == server and not belongs_to(pointer, new.subdomain)
+    }
+}
+
+pub spec fn stays(record: Record, zone: [Record], new: Delegation) -> Bool {
+  not belongs_to(record, new.subdomain)
+    or (is_address_of(record, record.owner) and points_to(record.owner, zone, new))
+}
+
+pub spec fn comments_of(entries: [Entry]) -> [Comment] {
+  entries.flat_map(entry => entry.line.comments.map(comment => copy comment))
+}
+
+// Between them, the new files have each comment at least as often as the original does.
+pub spec fn loses_none(original: [Comment], parent: [Comment], child: [Comment]) -> Bool {
+  every comment: Comment {
+    original.count_of(comment) <= parent.count_of(comment) + child.count_of(comment)
+  }
 }

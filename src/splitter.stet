@@ -1,7 +1,7 @@
 // A whole split, from the lines of one file to the bytes of two.
-import ./comments { loses_none }
+import ./comments
 import ./delegation { Request }
-import ./division { has_glue }
+import ./division
 import ./expansions { Expansions, no_expansions }
 import ./writing_out
 import ./layout
@@ -9,8 +9,8 @@ import ./lifetimes { Ttl }
 import ./lines { Place }
 import ./names { Name }
 import ./reader { Comment, Entry }
-import ./records { Record, belongs_to }
-import ./rules
+import ./records { Record }
+import ./rules { belongs_to, comments_of, has_glue, loses_none }
 
 pub data TtlLine { number: Int, ttl: Ttl }
 
@@ -68,7 +68,7 @@ pub fn split(
   claim if succeeds { has_glue(result.parent.records, request.subdomain) }
 
   claim if succeeds {
-    loses_none(reader.comments_of(entries), result.parent.comments, result.child.comments)
+    loses_none(comments_of(entries), result.parent.comments, result.child.comments)
   }
 
   claim if succeeds and default_ttl is some(ttl) {
@@ -90,7 +90,7 @@ pub fn split(
   // The parent will point to just the servers that the rules speak of.
   prove every record in new.addresses { record.name_server() is none }
   prove every name: Name {
-    division.points_to(name, records, new) == rules.is_pointed_to(name, records, request)
+    rules.points_to(name, records, new) == rules.is_pointed_to(name, records, request)
   }
 
   halves = division.divide(records, new) catch e { fail e.refusal() }
