@@ -27,46 +27,7 @@ pub fn Boundary.is_in_parent(self, record: Record) -> Bool {
 pub fn divide(zone: [Record], new: Delegation) -> Division {
   spec subdomain = new.subdomain
 
-  // Every record lands, unchanged, in the zone that it belongs to.
-  claim if succeeds {
-    every record in zone {
-      if belongs_to(record, subdomain) {
-        result.child.has(record)
-      } else {
-        result.parent.has(record)
-      }
-    }
-  }
-
-  claim if succeeds {
-    every pointer in new.pointers { result.parent.has(pointer) and result.child.has(pointer) }
-  }
-
-  claim if succeeds { has_glue(result.parent, subdomain) }
-
-  // The child gets nobody else's records.
-  claim if succeeds {
-    every record in result.child {
-      (zone.has(record) and belongs_to(record, subdomain))
-        or record == new.soa
-        or new.pointers.has(record)
-        or new.addresses.has(record)
-    }
-  }
-
-  // Of the subdomain's records, the parent keeps only its name servers' addresses.
-  claim if succeeds {
-    every record in result.parent {
-      new.pointers.has(record)
-        or new.addresses.has(record)
-        or (zone.has(record)
-          and (not belongs_to(record, subdomain) or any pointer in result.parent {
-            pointer.name_server() is some(server) and is_address_of(record, server)
-          }))
-    }
-  }
-
-  // No record is repeated or merged with its repeats.
+  // Each file has exactly the records that it should, unchanged, and exactly as often.
   claim if succeeds {
     every record: Record {
       result.child.count_of(record)
@@ -85,6 +46,9 @@ pub fn divide(zone: [Record], new: Delegation) -> Division {
           + if stays(record, zone, new) { zone.count_of(record) } else { 0 }
     }
   }
+
+  // This follows from the other claims, but the proof of `splitter.split` can't find the way there.
+  claim if succeeds { has_glue(result.parent, subdomain) }
 
   // It's refused exactly when a name needs an address and has none.
   claim if succeeds {
@@ -152,11 +116,6 @@ fn find_boundary(zone: [Record], added: [Record], subdomain: Name) -> Boundary {
 
 // The added records take the place of the first one that moves.
 fn parent_records(zone: [Record], added: [Record], boundary: Boundary) -> List<Record> {
-  claim every record: Record {
-    result.has(record)
-      == (added.has(record) or (zone.has(record) and boundary.is_in_parent(record)))
-  }
-
   claim every record: Record {
     result.count_of(record)
       == added.count_of(record)
