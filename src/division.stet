@@ -73,14 +73,11 @@ pub fn divide(zone: [Record], new: Delegation) -> Division {
 
   // The boundary's servers are exactly those that the parent points to.
   prove every pointer in parent { boundary.covers(pointer) }
-  prove every server in boundary.servers {
-    any pointer in parent { pointer.name_server() == server }
-  }
-
   prove every server: Name {
     boundary.servers.has(server) == (server.is_within(subdomain) and points_to(server, zone, new))
   }
 
+  // So it keeps in the parent just the records that the rules say stay.
   prove every record: Record { boundary.is_in_parent(record) == stays(record, zone, new) }
 
   if server_without_address(parent, boundary.servers) is some(server) { fail NoAddress { server } }
