@@ -28,9 +28,13 @@ pub fn Name.root() -> Name { Name { labels: [] } }
 
 // Reads a name. One that doesn't end in a dot is relative to `origin`.
 pub fn parse(word: [u8], origin: read Name?) -> Name {
-  Spelling { labels: written, is_absolute } = read_spelling(word)
-  var labels = written.map(label => label.lower_ascii())
-  if not is_absolute {
+  spelling = read_spelling(word)
+  var labels = take spelling.labels
+  for edit label in labels {
+    for edit byte in label { byte = byte.lower_ascii() }
+  }
+
+  if not spelling.is_absolute {
     suffix = origin else fail NameError.no_origin
     labels.extend(suffix.labels)
   }
