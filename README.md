@@ -109,4 +109,4 @@ Writing the two files' text isn't proved, so both are read back before anything 
 - Saving is tested under crashes, disk failures and two runs at once.
 
 ## Time and memory
-The program works in memory. A million records like those in test/large.sh take about 5 seconds and 2.3 GB. Names with many labels take more: 200,000 records of an IPv6 reverse zone need about 1.4 GB. A million generated records take about 4 seconds and 1.5 GB, and a million `$INCLUDE` lines about 20 seconds and 2.6 GB.
+The program works in memory. A million records like those in test/large.sh take about 5 seconds and 2.4 GB. Names with many labels take more: 200,000 records of an IPv6 reverse zone need about 1.4 GB. A million generated records take about 4 seconds and 1.8 GB, and a million `$INCLUDE` lines about 20 seconds and 3.2 GB.
