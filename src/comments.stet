@@ -1,10 +1,10 @@
 // Decides which comments go in which file, so that the layout can be checked against it.
 import ./blocks { group, lines_of }
 import ./division { Boundary }
-import ./writing_out { WrittenOut }
 import ./names { Name }
 import ./reader { Comment, Entry, comments_in }
 import ./rules { comments_of, loses_none }
+import ./writing_out { WrittenOut }
 
 // Each file's comments, in order.
 pub data Shares { parent: List<Comment>, child: List<Comment> }

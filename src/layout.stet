@@ -3,12 +3,12 @@ import ./blocks { Block, begins_with_indented_comment, group }
 import ./comments { delegation_note }
 import ./delegation { Delegation }
 import ./division { Boundary }
-import ./writing_out { WrittenOut }
 import ./lifetimes { Ttl }
 import ./lines { Line }
 import ./names { Name }
 import ./reader { Entry }
 import ./writer { Writer }
+import ./writing_out { WrittenOut }
 
 // A new file while it's being laid out.
 type Page {

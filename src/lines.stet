@@ -90,7 +90,7 @@ pub fn count(file: [u8]) -> Int {
   file.count(byte => byte == '\n') + Int(not file.is_empty() and not file.ends_with("\n"))
 }
 
-// Reads lines that a directive made, which all take its place. They have no line endings.
+// Reads lines that a directive made, which all get its file and number. They have no line endings.
 pub fn read_generated(text: [u8], file: Str?, number: Int) -> List<Line> {
   // No part of what was generated is set aside as a comment.
   claim if succeeds { result.all(line => line.comments.is_empty()) }

@@ -3,7 +3,6 @@ import ./comments
 import ./delegation { Request }
 import ./division
 import ./expansions { Expansions, no_expansions }
-import ./writing_out
 import ./layout
 import ./lifetimes { Ttl }
 import ./lines { Place }
@@ -11,6 +10,7 @@ import ./names { Name }
 import ./reader { Comment, Entry }
 import ./records { Record }
 import ./rules { belongs_to, comments_of, has_glue, loses_none }
+import ./writing_out
 
 pub data TtlLine { number: Int, ttl: Ttl }
 
